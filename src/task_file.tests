@@ -1,0 +1,79 @@
+const sample = """
+  # A chain may come before its tasks.
+  chain drive: pedal -> motor
+
+  task pedal period=10ms run=500us priority=2 writes=position,raw  # a comment
+  task motor priority=-1 run=1ms period=0.02s offset=3ms deadline=15ms reads=speed,raw,position
+  """
+
+test "it reads every setting, and fills in those that are left out" {
+  pedal = Task {
+    name: "pedal",
+    period: 10_000,
+    run: 500,
+    priority: 2,
+    offset: 0,
+    deadline: 10_000,
+    reads: [],
+    writes: ["position", "raw"],
+  }
+
+  motor = Task {
+    name: "motor",
+    period: 20_000,
+    run: 1000,
+    priority: -1,
+    offset: 3000,
+    deadline: 15_000,
+    reads: ["speed", "raw", "position"],
+    writes: [],
+  }
+
+  expect parse(sample)
+    == TaskSet { tasks: [pedal, motor], chains: [Chain { name: "drive", tasks: [0, 1] }] }
+}
+
+test "a file from Windows reads the same" {
+  expect parse("\u{feff}" + sample.replace("\n", "\r\n")) == parse(sample)
+}
+
+test "a chain goes through the first buffer that the reader lists and the writer writes" {
+  set = parse(sample + "\nchain back: motor -> pedal")
+  expect set.buffer_after(set.chains[0], 0) == "raw"
+  expect set.buffer_after(set.chains[0], 1) is none
+  expect set.buffer_after(set.chains[1], 0) is none
+}
+
+// Returns what's wrong with a line that comes third, after a task and a chain.
+fn problem_with(line: Str) -> Text {
+  _ = parse("task a period=1ms run=1us priority=1\nchain c: a\n{line}") catch mistake {
+    expect mistake.line_number == 3
+    return mistake.problem
+  }
+
+  "none"
+}
+
+test problem_with {
+  "job b"                                   => "a line begins with task or chain, not job"
+  "task"                                    => "a name is missing"
+  "task period=1ms"                         => "period=1ms isn't a name: use letters, digits and _ - ."
+  "task a period=1ms run=1us priority=1"    => "task a is defined twice"
+  "task b run=1us priority=1"               => "period is missing"
+  "task b period=1ms priority=1"            => "run is missing"
+  "task b period=1ms run=1us"               => "priority is missing"
+  "task b period=0ms run=1us priority=1"    => "period can't be zero"
+  "task b period=1ms run=0us priority=1"    => "run can't be zero"
+  "task b period=1ms run=1us priority=high" => "priority has to be a whole number"
+  "task b period=1ms run=1us priority=1 reads=x,,y" => "a name is missing"
+  "task b period=1ms period=2ms"            => "period is set twice"
+  "task b period 1ms"                       => "expected a setting such as period=10ms, not period"
+  "task b core=1"                           => "core isn't one of the settings: period, run, priority, offset, deadline, reads, writes"
+  "task b period=10"                        => "period has to be a time such as 250us, 2.5ms or 1s, in whole microseconds up to 1e9s"
+  "chain c: a"                              => "chain c is defined twice"
+  "chain d a"                               => "a chain is written as chain NAME: TASK -> TASK"
+  "chain d:"                                => "a name is missing"
+  "chain d: a ->"                           => "a name is missing"
+  "chain d: a -> b"                         => "there is no task named b"
+  "chain d:a->a"                            => "none"
+}
