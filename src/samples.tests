@@ -1,0 +1,35 @@
+// Task sets for the tests.
+import random
+import ./task_set { Chain, Task, TaskSet }
+
+// Makes a small set, with times of a few microseconds. Across seeds, it has tied priorities,
+// overloads, buffers with several writers, broken chains, and chains that visit a task twice.
+pub fn random_set(seed: u64) -> TaskSet {
+  var rng = random.new(seed), tasks = List<Task>(), chains = List<Chain>()
+  count = 1 + rng.below(6)
+  load = 1 + rng.below(3)
+  for position in 0..count {
+    period = [4, 6, 8, 12, 24][rng.below(5)]
+    tasks.push(Task {
+      name: "t{position}",
+      period,
+      run: 1 + rng.below(max(period * load / (2 * count), 1)),
+      priority: rng.below(8),
+      offset: if rng.chance(0.5) { 0 } else { rng.below(30) },
+      deadline: if rng.chance(0.7) { period } else { 1 + rng.below(2 * period) },
+      reads: List.filled_by(count, other => "b{other}").filter(_ => rng.chance(0.9)),
+      writes: if rng.chance(0.8) {
+        ["b{position}"]
+      } else {
+        ["b{position}", "b{rng.below(count)}"]
+      },
+    })
+  }
+
+  for position in 0..1 + rng.below(3) {
+    length = 1 + rng.below(4)
+    chains.push(Chain { name: "c{position}", tasks: List.filled_by(length, _ => rng.below(count)) })
+  }
+
+  TaskSet { tasks, chains }
+}
