@@ -1,0 +1,99 @@
+// Follows one chain's samples from task to task.
+//
+// A value's record of source times has one slot for each chain that it's on, so two paths from the
+// same sensor never mix. The slots are stored here, chain by chain, and their number is fixed
+// before the run begins.
+import ./micros { Micros }
+
+// The time from a sample to an output. A sample is identified by the time that it was taken.
+pub data Delay { sampled: Micros, output: Micros } where sampled <= output
+
+pub fn Delay.length(self) -> Micros { @output - @sampled }
+
+// Counts the different samples that pass a point. They come in order, but may repeat.
+pub data Tally { count: Size = 0, newest: Micros? = none }
+
+inline fn Tally.note(edit self, sample: Micros) {
+  if @newest != sample {
+    @count += 1
+    @newest = sample
+  }
+}
+
+// One task on the chain. A slot is none if its value came from no sample of this chain.
+pub data Stage {
+  held: Micros? = none,      // The slot of the value that the task's latest job read.
+  buffered: Micros? = none,  // The slot of the value in the buffer that leads to the next task.
+  received: Tally = Tally {},
+  sent: Tally = Tally {},
+}
+
+pub type Tracker {
+  pub readonly stages: List<Stage>,
+  pub readonly best_age: Delay? = none,
+  pub readonly worst_age: Delay? = none,
+  // An input that changes just after one sample first shows when a newer sample reaches the output.
+  pub readonly worst_reaction: Delay? = none,
+} where stages.size > 0
+
+pub fn Tracker.new(stage_count: Size) -> Tracker {
+  require stage_count > 0
+
+  Tracker { stages: List.filled(stage_count, Stage {}) }
+}
+
+// A job starts. At the first stage it takes a sample, and at the others it reads the latest value.
+pub inline fn Tracker.read(edit self, stage: Size, time: Micros) {
+  require stage < @stages.size
+
+  slot: Micros? = if stage == 0 { time } else { @stages[stage - 1].buffered }
+  @stages[stage].held = slot
+  if slot is some(sample) { @stages[stage].received.note(sample) }
+}
+
+// A job finishes, and publishes a value that has the slot which it read.
+pub inline fn Tracker.write(edit self, stage: Size, time: Micros) {
+  require stage < @stages.size
+
+  slot = @stages[stage].held
+  @stages[stage].buffered = slot
+  sample = slot else return
+  if stage == @stages.size - 1 {
+    age = Delay { sampled: sample, output: time }
+    keep_shorter(edit @best_age, age)
+    keep_longer(edit @worst_age, age)
+    if @stages[stage].sent.newest is some(previous) and previous != sample {
+      keep_longer(edit @worst_reaction, Delay { sampled: previous, output: time })
+    }
+  }
+
+  @stages[stage].sent.note(sample)
+}
+
+// Some other task publishes to the buffer that follows this stage.
+pub inline fn Tracker.overwrite(edit self, stage: Size) {
+  require stage < @stages.size
+
+  @stages[stage].buffered = none
+}
+
+inline fn keep_shorter(edit kept: Delay?, delay: Delay) {
+  if kept is some(earlier) and earlier.length() <= delay.length() { return }
+  kept = delay
+}
+
+inline fn keep_longer(edit kept: Delay?, delay: Delay) {
+  if kept is some(earlier) and earlier.length() >= delay.length() { return }
+  kept = delay
+}
+
+// Returns how many samples reached the buffer after `stage`, and were gone before the next task had
+// read them. One that's still in the buffer isn't lost yet.
+pub fn Tracker.overwritten_unread(self, stage: Size) -> Int {
+  require stage + 1 < @stages.size
+
+  writer = @stages[stage]
+  reader = @stages[stage + 1]
+  is_waiting = writer.buffered is not none and writer.buffered != reader.received.newest
+  writer.sent.count - reader.received.count - Int(is_waiting)
+}
