@@ -62,7 +62,7 @@ pub inline fn Tracker.write(edit self, stage: Size, time: Micros) {
     age = Delay { sampled: sample, output: time }
     keep_shorter(edit @best_age, age)
     keep_longer(edit @worst_age, age)
-    if @stages[stage].sent.newest is some(previous) and previous != sample {
+    if @newest_output_sample() is some(previous) and previous != sample {
       keep_longer(edit @worst_reaction, Delay { sampled: previous, output: time })
     }
   }
@@ -86,6 +86,8 @@ inline fn keep_longer(edit kept: Delay?, delay: Delay) {
   if kept is some(earlier) and earlier.length() >= delay.length() { return }
   kept = delay
 }
+
+pub fn Tracker.newest_output_sample(self) -> Micros? { @stages[@stages.size - 1].sent.newest }
 
 // Returns how many samples reached the buffer after `stage`, and were gone before the next task had
 // read them. One that's still in the buffer isn't lost yet.

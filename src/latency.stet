@@ -1,0 +1,65 @@
+// Sums up how slow a chain was, and judges one run of it against another.
+import ./micros { Micros }
+import ./tracker { Tracker }
+
+pub type Latency =
+  | silent  // No sample ever reached the output.
+  // The run ended in the middle of the longest reaction, so all that's known is that it takes more
+  // than this. Going by the reactions that did finish would make a starved chain look fast.
+  | stalled(waited: Micros)
+  | flowing(age: Micros, reaction: Micros)  // These are the worst of each.
+
+pub fn measure(chain: Tracker, end: Micros) -> Latency {
+  claim (result is :silent) == (chain.worst_age is none)
+
+  age = chain.worst_age else return :silent
+  newest = chain.newest_output_sample() else panic("an output has a sample")
+  waited = end - newest
+  if chain.worst_reaction is some(reaction) and waited < reaction.length() {
+    :flowing(age.length(), reaction.length())
+  } else {
+    :stalled(waited)
+  }
+}
+
+// Returns true if the chain is known to have got faster in some way, and slower in none.
+pub fn is_shortened(before: Latency, after: Latency) -> Bool {
+  :flowing(age, reaction) = after else return false
+  match before {
+    :silent => true
+    :stalled(waited) => reaction <= waited
+    :flowing(old_age, old_reaction) =>
+      age <= old_age and reaction <= old_reaction and after != before
+  }
+}
+
+pub table Verdict | is_troubled: Bool {
+  silent          | true
+  stalled         | true
+  slower          | true
+  unchanged       | false
+  faster          | false
+  recovered       | false
+  added           | false
+}
+
+// Judges a chain in the new set. `before` is none if the old set has no chain of that name.
+pub fn judge(before: Latency?, after: Latency) -> Verdict {
+  // Whatever it was like before, a chain that never produces output is flagged.
+  claim (result is :silent) == (after is :silent)
+  claim if after is :silent | :stalled(_) { result.is_troubled }
+
+  // No slowdown goes unflagged.
+  claim if before is some(:flowing(old_age, old_reaction)) and after is :flowing(age, reaction) {
+    result.is_troubled == (age > old_age or reaction > old_reaction)
+  }
+
+  match (before, after) {
+    (_, :silent) => :silent
+    (_, :stalled(_)) => :stalled
+    (none, _) => :added
+    (some(:silent | :stalled(_)), _) => :recovered
+    (some(earlier), _) if earlier == after => :unchanged
+    (some(earlier), _) => if is_shortened(earlier, after) { :faster } else { :slower }
+  }
+}

@@ -1,0 +1,54 @@
+import ./simulation
+import ./task_file
+
+const flowing_set = """
+  task a period=10us run=2us priority=2 writes=x
+  task b period=10us run=3us priority=1 reads=x
+  chain c: a -> b
+  """
+
+fn latency_of(text: Str, end: Micros) -> Latency {
+  measure(simulation.run(task_file.parse(text), end).chains[0], end)
+}
+
+test "a healthy chain flows wherever the run ends, once it has reacted" {
+  expect latency_of(flowing_set, each(15..40)) == :flowing(5, 15)
+}
+
+test "a run that's too short to see an output or a reaction doesn't make one up" {
+  expect latency_of(flowing_set, 4) == :silent
+  expect latency_of(flowing_set, 14) == :stalled(14)
+}
+
+test "a chain that's starved from the start is silent, and one that's starved later has stalled" {
+  hog = "\ntask hog period=10us run=10us priority=9"
+  expect latency_of(flowing_set + hog, 100) == :silent
+  expect latency_of(flowing_set + hog + " offset=30us", 100) == :stalled(80)
+}
+
+test is_shortened {
+  :flowing(5, 15), :flowing(4, 15) => true
+  :flowing(5, 15), :flowing(5, 14) => true
+  :flowing(5, 15), :flowing(5, 15) => false
+  :flowing(5, 15), :flowing(1, 16) => false
+  :flowing(5, 15), :flowing(6, 7)  => false
+  :flowing(5, 15), :stalled(1)     => false
+  :flowing(5, 15), :silent         => false
+  :stalled(15), :flowing(5, 15)    => true
+  :stalled(15), :flowing(5, 16)    => false
+  :stalled(15), :stalled(1)        => false
+  :silent, :flowing(5, 15)         => true
+  :silent, :stalled(1)             => false
+}
+
+test judge {
+  :silent, :silent                 => :silent
+  none, :stalled(9)                => :stalled
+  none, :flowing(5, 15)            => :added
+  :silent, :flowing(5, 15)         => :recovered
+  :stalled(9), :flowing(5, 15)     => :recovered
+  :flowing(5, 15), :flowing(5, 15) => :unchanged
+  :flowing(5, 15), :flowing(4, 15) => :faster
+  :flowing(5, 15), :flowing(4, 16) => :slower
+  :flowing(5, 15), :flowing(6, 14) => :slower
+}
