@@ -1,0 +1,49 @@
+// What can be told about a task set without running it: its load, and how long a run it needs.
+import ./micros { Span }
+import ./task_set { TaskSet }
+
+// Periods with few common factors may take years to line up again. By default, a run treats the
+// schedule as if it repeated after this long, and the report says that the run was cut short.
+const longest_default_cycle = 10_000_000
+
+// The share of the processor that the tasks ask for is counted in these parts.
+const full_load: i128 = 1_000_000_000_000
+
+// Each task's share is rounded down, so a set that needs exactly all of the time isn't overloaded.
+fn load(set: TaskSet) -> i128 { set.tasks.sum(task => full_load * task.run / task.period) }
+
+// An overloaded set is sure to miss a deadline, though perhaps only after the run has ended.
+pub fn is_overloaded(set: TaskSet) -> Bool { load(set) > full_load }
+
+pub fn load_percent(set: TaskSet) -> F64 { 100.0 * F64(load(set)) / F64(full_load) }
+
+// Returns a length of run that shows every age and reaction that the set will ever have, if it
+// meets its deadlines. It's none if that's longer than any run can be.
+pub fn full_length(set: TaskSet) -> Span? { length_for(set, try hyperperiod(set)) }
+
+pub fn default_length(set: TaskSet) -> Span? {
+  limit = max(longest_default_cycle, set.tasks.map(task => task.period).max() else 1)
+  length_for(set, min(hyperperiod(set) else limit, limit))
+}
+
+// Once every task has begun, the schedule settles within one cycle. The second has every kind of
+// sample, and the third has the next one to get through. That then needs time to cross its chain.
+// The offset counts twice, so that a chain that stops for good outwaits any pause before it.
+fn length_for(set: TaskSet, cycle: Span) -> Span? {
+  last_offset = set.tasks.map(task => task.offset).max() else 0
+  crossings = set.chains.map(chain => {
+    chain.tasks.sum(task => i128(set.tasks[task].period + set.tasks[task].deadline))
+  })
+
+  Span.of(try Int.of(2 * last_offset + 3 * cycle + (crossings.max() else 0)))
+}
+
+// Returns the time after which the releases repeat, which is the periods' least common multiple.
+fn hyperperiod(set: TaskSet) -> Span? {
+  var multiple: Span = 1
+  for task in set.tasks {
+    multiple = try Span.of(try (multiple / multiple.gcd(task.period)).checked_mul(task.period))
+  }
+
+  multiple
+}

@@ -1,0 +1,67 @@
+import ./latency
+import ./samples
+import ./simulation
+import ./task_file
+
+fn set_with(periods: [Str], run: Str = "1us") -> TaskSet {
+  var text = "chain c: t0"
+  for i, period in periods { text.add("\ntask t{i} period={period} run={run} priority=1") }
+  task_file.parse(text)
+}
+
+test "a run covers three cycles, and the time to cross a chain" {
+  set = set_with(["4ms", "6ms"])
+  expect full_length(set) == 44_000 and default_length(set) == 44_000
+}
+
+test "by default, a very long cycle is cut short" {
+  expect full_length(set_with(["9973us", "10007us"])) == 3 * 9973 * 10_007 + 2 * 9973
+  expect default_length(set_with(["9973us", "10007us"])) == 30_000_000 + 2 * 9973
+
+  unrelated = set_with(["1000003us", "1000033us", "1000037us", "1000039us"])
+  expect full_length(unrelated) is none and default_length(unrelated) == 32_000_006
+}
+
+test "a slow task still gets three periods, if a run can be that long" {
+  expect default_length(set_with(["1ms", "60s"])) == 180_002_000
+  expect default_length(set_with(["1000000000s"])) is none
+}
+
+test "a load of exactly 100% isn't an overload" {
+  expect not is_overloaded(set_with(["3ms", "3ms", "3ms"], "1ms"))
+  expect not is_overloaded(set_with(["2ms", "2ms"], "1ms"))
+  expect is_overloaded(set_with(["3ms", "3ms", "2.999ms"], "1ms"))
+  expect load_percent(set_with(["4ms", "2ms"], "1ms")) == 75.0
+}
+
+test "if a full run meets its deadlines, a longer one shows nothing new" (seed: u64) {
+  set = samples.random_set(seed)
+  end = full_length(set) else panic("the periods are small")
+  full = simulation.run(set, end)
+  if is_overloaded(set) or full.missed.any(jobs => not jobs.is_empty()) { return }
+
+  longer = simulation.run(set, 5 * end)
+  expect longer.missed.all(jobs => jobs.is_empty())
+  for position, chain in full.chains {
+    expected = match latency.measure(chain, end) {
+      :stalled(waited) => latency.Latency.stalled(waited + 4 * end)  // It never flows again.
+      else => latency.measure(chain, end)
+    }
+
+    expect latency.measure(longer.chains[position], 5 * end) == expected
+    expect chain.best_age == longer.chains[position].best_age
+  }
+}
+
+test "a chain that another writer cuts off for good has stalled, even after a slow start" {
+  set = task_file.parse("""
+    task a     period=10us run=1us priority=3 writes=x
+    task b     period=10us run=1us priority=1 reads=x
+    task early period=10us run=1us priority=4 writes=x offset=21us  # blocks the chain
+    task delay period=10us run=1us priority=5 offset=500us          # puts a after early
+    task late  period=10us run=1us priority=2 writes=x offset=600us # blocks it again
+    chain c: a -> b
+    """)
+  end = full_length(set) else panic("the periods are small")
+  expect latency.measure(simulation.run(set, end).chains[0], end) is :stalled(_)
+}
