@@ -1,0 +1,165 @@
+// Writes a comparison for a person to read.
+import unicode
+import ./comparison { Comparison, Version }
+import ./latency { Verdict }
+import ./micros { format }
+import ./workload
+
+// A chain as one version ran it.
+type Side { label: Text, version: read Version, chain: Size }
+
+pub fn text(comparison: Comparison) -> Text {
+  var sections: List<Text> = [heading(comparison)]
+  for position, chain in comparison.after.set.chains {
+    var sides = List<Side>()
+    if comparison.old_position(position) is some(earlier) {
+      sides.push(Side { label: "old", version: comparison.before, chain: earlier })
+    }
+
+    sides.push(Side { label: "new", version: comparison.after, chain: position })
+    sections.push("chain {chain.name}: {title(comparison.verdict(position))}\n{details(sides)}")
+  }
+
+  for position, chain in comparison.before.set.chains {
+    if comparison.after.find_chain(chain.name) is none {
+      side = Side { label: "old", version: comparison.before, chain: position }
+      sections.push("chain {chain.name}: only in the old set\n{details([side])}")
+    }
+  }
+
+  names = comparison.troubled_chains().map(chain => comparison.after.set.chains[chain].name)
+  sections.push("Troubled chains: {if names.is_empty() { "none" } else { names.join(", ") }}\n")
+  sections.join("\n")
+}
+
+table title(verdict: Verdict) -> Str {
+  :silent    => "NO OUTPUT"
+  :stalled   => "STALLED"
+  :slower    => "SLOWER"
+  :unchanged => "same worst case"
+  :faster    => "faster"
+  :recovered => "recovered"
+  :added     => "only in the new set"
+}
+
+fn heading(comparison: Comparison) -> Text {
+  var out = "Ran each task set for {format(comparison.after.outcome.end)}.\n"
+  if not (is_full_run(comparison.before) and is_full_run(comparison.after)) {
+    out.add("That may not cover the whole schedule, so a longer run (--for) could find worse.\n")
+  }
+
+  out + "old: {deadlines(comparison.before)}\nnew: {deadlines(comparison.after)}\n"
+}
+
+fn is_full_run(version: Version) -> Bool {
+  workload.full_length(version.set) is some(length) and length <= version.outcome.end
+}
+
+fn deadlines(version: Version) -> Text {
+  var load = "load {workload.load_percent(version.set).to_fixed(1)}%"
+  if workload.is_overloaded(version.set) { load.add(" (OVERLOADED)") }
+
+  var misses = List<Text>()
+  for task, jobs in version.outcome.missed {
+    if not jobs.is_empty() {
+      misses.push("{jobs.count()} by {version.set.tasks[task].name}")
+    }
+  }
+
+  if misses.is_empty() { return "{load}, no deadline missed" }
+  "{load}, DEADLINES MISSED: {misses.join(", ")}"
+}
+
+fn details(sides: [Side]) -> Text {
+  var out = ""
+  for side in sides {
+    out.add("  {side.label}: {side.task_names().join(" -> ")}\n")
+  }
+
+  var rows = List<List<Text>>()
+  rows.push(["", "best age", "worst age", "worst reaction", "overwritten unread"])
+  for side in sides { rows.push(side.row()) }
+  for line in unicode.format_table(rows, [:left, :right, :right, :right, :right]).lines() {
+    out.add("  {line}\n")
+  }
+
+  for side in sides {
+    for remark in side.remarks() { out.add("  {side.label}: {remark}\n") }
+  }
+
+  out
+}
+
+fn Side.task_names(self) -> List<Text> {
+  @version.set.chains[@chain].tasks.map(task => @version.set.tasks[task].name)
+}
+
+fn Side.row(self) -> List<Text> {
+  tracker = @version.outcome.chains[@chain]
+  reaction: Text = match @version.latency(@chain) {
+    :silent => "-"
+    :stalled(waited) => "over {format(waited)}"
+    :flowing(_, worst) => format(worst)
+  }
+
+  var lost = 0
+  for stage in 0..tracker.stages.size - 1 { lost += tracker.overwritten_unread(stage) }
+  [
+    @label,
+    tracker.best_age.map(age => format(age.length())) else "-",
+    tracker.worst_age.map(age => format(age.length())) else "-",
+    reaction,
+    "{lost} of {tracker.stages[0].sent.count}",
+  ]
+}
+
+// Says where samples were lost, and why a chain doesn't flow.
+fn Side.remarks(self) -> List<Text> {
+  tracker = @version.outcome.chains[@chain]
+  names = @task_names()
+  var remarks = List<Text>()
+  for stage in 0..names.size - 1 {
+    buffer = @version.set.buffer_after(@version.set.chains[@chain], stage) else continue
+    lost = tracker.overwritten_unread(stage)
+    if lost > 0 {
+      remarks.push(
+        "{lost.with_noun("sample")} overwritten in {buffer}, unread by {names[stage + 1]}"
+      )
+    }
+  }
+
+  match @version.latency(@chain) {
+    :silent => remarks.push("no output, since {@blockage()}")
+    :stalled(waited) => {
+      sampled = format(@version.outcome.end - waited)
+      remarks.push("no sample newer than the one at {sampled} had come out when the run ended")
+    }
+    :flowing(_, _) => {}
+  }
+
+  remarks
+}
+
+// Names the first place that no sample got past, in a chain that has no output.
+fn Side.blockage(self) -> Text {
+  names = @task_names()
+  for stage, progress in @version.outcome.chains[@chain].stages {
+    name = names[stage]
+    if progress.received.count == 0 {
+      return if stage == 0 {
+        "{name} never ran"
+      } else {
+        "{name} never read a sample from {names[stage - 1]}"
+      }
+    }
+
+    if stage + 1 < names.size
+        and @version.set.buffer_after(@version.set.chains[@chain], stage) is none {
+      return "{names[stage + 1]} reads no buffer that {name} writes"
+    }
+
+    if progress.sent.count == 0 { return "{name} never finished a job that had a sample" }
+  }
+
+  panic("a sample that gets past every stage is an output")
+}
