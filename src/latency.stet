@@ -33,6 +33,17 @@ pub fn is_shortened(before: Latency, after: Latency) -> Bool {
   }
 }
 
+// Returns true if the chain is known to have got slower in some way.
+pub fn is_worsened(before: Latency, after: Latency) -> Bool {
+  match (before, after) {
+    (:silent, _) | (:stalled(_), :flowing(_, _)) => false
+    (_, :silent) | (:flowing(_, _), :stalled(_)) => true
+    (:stalled(old_wait), :stalled(waited)) => waited > old_wait
+    (:flowing(old_age, old_reaction), :flowing(age, reaction)) =>
+      age > old_age or reaction > old_reaction
+  }
+}
+
 pub table Verdict | is_troubled: Bool {
   silent          | true
   stalled         | true
@@ -60,6 +71,6 @@ pub fn judge(before: Latency?, after: Latency) -> Verdict {
     (none, _) => :added
     (some(:silent | :stalled(_)), _) => :recovered
     (some(earlier), _) if earlier == after => :unchanged
-    (some(earlier), _) => if is_shortened(earlier, after) { :faster } else { :slower }
+    (some(earlier), _) => if is_worsened(earlier, after) { :slower } else { :faster }
   }
 }

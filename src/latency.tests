@@ -41,6 +41,18 @@ test is_shortened {
   :silent, :stalled(1)             => false
 }
 
+test is_worsened {
+  :flowing(5, 15), :flowing(5, 15) => false
+  :flowing(5, 15), :flowing(1, 16) => true
+  :flowing(5, 15), :stalled(1)     => true
+  :flowing(5, 15), :silent         => true
+  :stalled(15), :stalled(15)       => false
+  :stalled(15), :stalled(16)       => true
+  :stalled(15), :silent            => true
+  :stalled(15), :flowing(5, 16)    => false
+  :silent, :silent                 => false
+}
+
 test judge {
   :silent, :silent                 => :silent
   none, :stalled(9)                => :stalled

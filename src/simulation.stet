@@ -18,6 +18,11 @@ data Place { chain: Size, stage: Size }
 type Role { reads: List<Place> = [], writes: List<Place> = [], overwrites: List<Place> = [] }
 
 pub fn run(set: TaskSet, end: Micros) -> Outcome {
+  run_watched(set, end, (_, _) => {})
+}
+
+// Calls `on_miss` with the task and number of each job that's late. It can fail, to stop the run.
+pub fn run_watched<E>(set: TaskSet, end: Micros, on_miss: fn(Size, Size) fails E) -> Outcome {
   roles = roles_in(set)
   var chains = set.chains.map(chain => Tracker.new(chain.tasks.size))
   var missed = List.filled(set.tasks.size, BitSet.new())
@@ -29,7 +34,10 @@ pub fn run(set: TaskSet, end: Micros) -> Outcome {
       for place in roles[task].writes { chains[place.chain].write(place.stage, time) }
       for place in roles[task].overwrites { chains[place.chain].overwrite(place.stage) }
     }
-    :miss(task, job) => { missed[task].add(job) }
+    :miss(task, job) => {
+      on_miss(task, job)
+      missed[task].add(job)
+    }
   })
 
   Outcome { end, chains, missed }
