@@ -1,0 +1,119 @@
+import ./plain
+import ./samples
+import ./task_file
+import ./task_set { TaskSet }
+
+fn swaps_for(old_text: Str, new_text: Str) -> List<Swap?> {
+  comparison = Comparison(task_file.parse(old_text), task_file.parse(new_text), 200)
+  best_swaps(comparison).map(found => found?.swap)
+}
+
+const in_order = """
+  task a period=10us run=1us priority=3 writes=x
+  task b period=10us run=1us priority=2 reads=x
+  task hog period=10us run=3us priority=1 offset=1us
+  chain c: a -> b
+  """
+
+test "a chain that isn't troubled gets no swap, even if one would help" {
+  backward = in_order.replace("priority=2", "priority=4")
+  expect swaps_for(backward, backward) == [none]
+  expect swaps_for(in_order, backward) == [Swap { first: 0, second: 1 }]
+}
+
+test "a swap may move two tasks that aren't on the chain" {
+  text = """
+    task a     period=20us run=1us priority=9 deadline=1us writes=x
+    task hog   period=20us run=3us priority=5 offset=2us
+    task b     period=20us run=2us priority=3 reads=x
+    task short period=20us run=1us priority=4 offset=1us deadline=1us
+    task idle  period=20us run=1us priority=1 offset=15us
+    chain c: a -> b
+    """
+  expect swaps_for(in_order, text) == [Swap { first: 1, second: 4 }]
+}
+
+test "a swap that spares the other chains beats one that gains more" {
+  new_text = """
+    task big   period=20us run=5us priority=4
+    task small period=20us run=1us priority=3
+    task a     period=20us run=1us priority=9 deadline=1us writes=x
+    task b     period=20us run=1us priority=2 reads=x
+    chain c: a -> b
+    """
+  expect swaps_for(in_order.replace("10us", "20us"), new_text) == [Swap { first: 0, second: 3 }]
+
+  other = "\nchain other: a -> big"
+  with_other = new_text.replace("priority=4", "priority=4 reads=x") + other
+  old_text = with_other.replace(
+    "small period=20us run=1us priority=3",
+    "small period=20us run=1us priority=1",
+  )
+  expect swaps_for(old_text, with_other) == [Swap { first: 1, second: 3 }, none]
+}
+
+// The worst age and the worst reaction, by the plain model. A reaction that the run cut short
+// counts for as long as it lasted.
+fn plain_worst(set: TaskSet, chain: Size, end: Int) -> (Int, Int)? {
+  outputs = plain.outputs(set.tasks, plain.schedule(set.tasks, end), set.chains[chain])
+  var reactions = plain.reactions(outputs)
+  reactions.push(((try outputs.last()).0, end))
+  (
+    try outputs.map(times => times.1 - times.0).max(),
+    try reactions.map(times => times.1 - times.0).max(),
+  )
+}
+
+fn plain_misses(set: TaskSet, end: Int) -> List<(Int, Int)> {
+  plain.misses(set.tasks, plain.schedule(set.tasks, end), end)
+}
+
+// An update that only shuffles the priorities.
+fn shuffled_update(seed: u64) -> Comparison {
+  old_set = samples.random_set(seed)
+  var new_set = copy old_set
+  for position, task in old_set.tasks {
+    new_set.tasks[(position + 1) % old_set.tasks.size].priority = task.priority
+  }
+
+  Comparison(old_set, new_set, 150)
+}
+
+test "the plain model agrees that a recommended swap helps, and makes no job late" (seed: u64) {
+  comparison = shuffled_update(seed)
+  set = comparison.after.set
+  for chain, found in best_swaps(comparison) {
+    swap = found?.swap else continue
+    var swapped = copy set
+    swapped.tasks[swap.first].priority = set.tasks[swap.second].priority
+    swapped.tasks[swap.second].priority = set.tasks[swap.first].priority
+
+    were_missed = plain_misses(set, 150)
+    expect plain_misses(swapped, 150).all(job => were_missed.has(job))
+    after = plain_worst(swapped, chain, 150) else panic("the chain has no output")
+    before = plain_worst(set, chain, 150) else continue
+    expect after.1 <= before.1
+    if comparison.verdict(chain) is :slower { expect after.0 <= before.0 and after != before }
+  }
+}
+
+fn merit(comparison: Comparison, chain: Size, found: Advice) -> (Int, Int, Int) {
+  :flowing(age, reaction) = found.rerun.latency(chain) else panic("an approved chain flows")
+  (count_harmed(comparison, found.rerun), reaction, age)
+}
+
+test "it finds a swap that's as good as the best of all that can be approved" (seed: u64) {
+  comparison = shuffled_update(seed)
+  found = best_swaps(comparison)
+  for chain in comparison.troubled_chains() {
+    var merits = List<(Int, Int, Int)>()
+    for first in 0..comparison.after.set.tasks.size {
+      for second in 0..first {
+        approved = advice.approve(comparison.after, chain, Swap { first, second }) else continue
+        merits.push(merit(comparison, chain, approved))
+      }
+    }
+
+    expect found[chain].map(best => merit(comparison, chain, best)) == merits.min()
+  }
+}
