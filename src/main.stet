@@ -7,6 +7,7 @@ import system
 import ./comparison { Comparison }
 import ./micros { Span }
 import ./report
+import ./search
 import ./task_file
 import ./task_set { TaskSet }
 import ./workload
@@ -17,6 +18,7 @@ data Options {
   old_file: cli.File,  // the task set before the update
   new_file: cli.File,  // the task set after it
   length: Text?,       // how long to run, such as 500ms (default: until the schedule has repeated)
+  no_swaps: Bool,      // don't try priority swaps, each of which takes a rerun
 }
 
 Options is cli.Cli { old_file as "OLD", new_file as "NEW", length as "--for TIME" }
@@ -67,7 +69,8 @@ fn main() -> u8 {
     return io.report(2, "how-old: {system.unquoted_line(e.message)}")
   }
 
-  io.with_stdout(add => add(report.text(comparison))) catch e {
+  swaps = if options.no_swaps { none } else { some(search.best_swaps(comparison)) }
+  io.with_stdout(add => add(report.text(comparison, swaps))) catch e {
     return io.report(3, "how-old: the report is incomplete: {e}")
   }
 

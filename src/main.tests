@@ -27,12 +27,12 @@ test "an update that meets every deadline can still slow a chain" with scenarios
     new: load 35.0%, no deadline missed
 
     chain c: SLOWER
-      old: a -> b
-      new: a -> b
+      a -> b
            best age  worst age  worst reaction  overwritten unread
       old       5ms        5ms            15ms             0 of 12
       new       5ms        5ms            25ms             5 of 12
       new: 5 samples overwritten in x, unread by b
+      No single priority swap shortens it safely.
 
     Troubled chains: c
 
@@ -47,6 +47,47 @@ test "an update that changes nothing has no trouble" with scenarios {
   with_tool(() => {
     expect_line(run_on(pair, pair), 0, "chain c: same worst case")
     expect_line(run_on(pair, pair), 0, "Troubled chains: none")
+  })
+}
+
+const backward = pair.replace("priority=1", "priority=3")
+
+test "a recommended swap is shown with its rerun, unless swaps are turned off" with scenarios {
+  section = """
+    chain c: SLOWER
+      a -> b
+            best age  worst age  worst reaction  overwritten unread
+      old        5ms        5ms            15ms              0 of 7
+      new       10ms       10ms            20ms              0 of 7
+      swap       5ms        5ms            15ms              0 of 7
+      Swap the priorities of a (2) and b (3). The rerun adds no missed deadline.
+
+    Troubled chains: c
+
+    """
+  with_tool(() => {
+    expect run_on(pair, backward).stdout.ends_with(section)
+    expect not run_on(pair, backward, "--no-swaps").stdout.lower_ascii().contains("swap")
+  })
+}
+
+test "a swap that would miss a deadline isn't recommended" with scenarios {
+  with_tool(() => {
+    result = run_on(pair, backward.replace("reads=x", "reads=x deadline=4ms"))
+    expect_line(result, 1, "  No single priority swap shortens it safely.")
+  })
+}
+
+test "a recommendation names the chains that pay for it" with scenarios {
+  both_ways =
+    backward.replace("writes=x", "writes=x reads=y").replace("reads=x", "reads=x writes=y")
+  with_tool(() => {
+    result = run_on(pair, "{both_ways}\nchain back: b -> a")
+    expect_line(
+      result,
+      1,
+      "  But it slows back: worst age 5ms -> 10ms, worst reaction 15ms -> 20ms.",
+    )
   })
 }
 
@@ -75,8 +116,11 @@ test "a chain with no output is flagged with its cause, even if it had none befo
 
 test "a chain that stops partway is flagged as stalled" with scenarios {
   with_tool(() => {
-    result =
-      run_on(pair, "{pair}\ntask h period=10ms run=10ms priority=9 offset=30ms", "--for 0.1s")
+    result = run_on(
+      pair,
+      "{pair}\ntask h period=10ms run=10ms priority=9 offset=30ms",
+      "--for 0.1s --no-swaps",
+    )
     expect_line(result, 1, "new: load 150.0% (OVERLOADED), DEADLINES MISSED: 7 by a, 7 by b")
     expect_line(result, 1, "chain c: STALLED")
     expect_line(result, 1, "  new       5ms        5ms       over 80ms              0 of 3")

@@ -1,5 +1,6 @@
 // Writes a comparison for a person to read.
 import unicode
+import ./advice { Advice }
 import ./comparison { Comparison, Version }
 import ./latency { Verdict }
 import ./micros { format }
@@ -8,16 +9,11 @@ import ./workload
 // A chain as one version ran it.
 type Side { label: Text, version: read Version, chain: Size }
 
-pub fn text(comparison: Comparison) -> Text {
+// `swaps` has an item for each chain of the new set, or is none if no swaps were tried.
+pub fn text(comparison: Comparison, swaps: List<Advice?>?) -> Text {
   var sections: List<Text> = [heading(comparison)]
-  for position, chain in comparison.after.set.chains {
-    var sides = List<Side>()
-    if comparison.old_position(position) is some(earlier) {
-      sides.push(Side { label: "old", version: comparison.before, chain: earlier })
-    }
-
-    sides.push(Side { label: "new", version: comparison.after, chain: position })
-    sections.push("chain {chain.name}: {title(comparison.verdict(position))}\n{details(sides)}")
+  for position in 0..comparison.after.set.chains.size {
+    sections.push(chain_section(comparison, position, swaps))
   }
 
   for position, chain in comparison.before.set.chains {
@@ -30,6 +26,46 @@ pub fn text(comparison: Comparison) -> Text {
   names = comparison.troubled_chains().map(chain => comparison.after.set.chains[chain].name)
   sections.push("Troubled chains: {if names.is_empty() { "none" } else { names.join(", ") }}\n")
   sections.join("\n")
+}
+
+fn chain_section(comparison: Comparison, chain: Size, swaps: List<Advice?>?) -> Text {
+  var sides = List<Side>()
+  if comparison.old_position(chain) is some(earlier) {
+    sides.push(Side { label: "old", version: comparison.before, chain: earlier })
+  }
+
+  sides.push(Side { label: "new", version: comparison.after, chain })
+
+  verdict = comparison.verdict(chain)
+  var conclusion = ""
+  if verdict.is_troubled and swaps is some(found) {
+    if found[chain] is some(best) {
+      sides.push(Side { label: "swap", version: best.rerun, chain })
+      conclusion = recommendation(comparison.after, best)
+    } else {
+      conclusion = "  No single priority swap shortens it safely.\n"
+    }
+  }
+
+  "chain {comparison.after.set.chains[chain].name}: {title(verdict)}\n{details(sides)}{conclusion}"
+}
+
+fn recommendation(base: Version, best: Advice) -> Text {
+  first = base.set.tasks[best.swap.first]
+  second = base.set.tasks[best.swap.second]
+  var out = "  Swap the priorities of {first.name} ({first.priority}) "
+  out.add("and {second.name} ({second.priority}). The rerun adds no missed deadline.\n")
+  for position, chain in base.set.chains {
+    before = base.latency(position)
+    after = best.rerun.latency(position)
+    if not latency.is_worsened(before, after) { continue }
+    (:flowing(old_age, old_reaction), :flowing(age, reaction)) =
+      (before, after) else panic("a swap that stops a chain isn't approved")
+    out.add("  But it slows {chain.name}: worst age {format(old_age)} -> {format(age)}, ")
+    out.add("worst reaction {format(old_reaction)} -> {format(reaction)}.\n")
+  }
+
+  out
 }
 
 table title(verdict: Verdict) -> Str {
@@ -72,8 +108,12 @@ fn deadlines(version: Version) -> Text {
 
 fn details(sides: [Side]) -> Text {
   var out = ""
-  for side in sides {
-    out.add("  {side.label}: {side.task_names().join(" -> ")}\n")
+  paths = sides.map(side => side.task_names().join(" -> "))
+  if paths.all(path => path == paths[0]) {
+    out.add("  {paths[0]}\n")
+  } else {
+    // Only old and new can differ, since a swap leaves the path alone.
+    out.add("  old: {paths[0]}\n  new: {paths[1]}\n")
   }
 
   var rows = List<List<Text>>()

@@ -22,7 +22,8 @@ expect_text() {
 expect_exit 1 "$examples/old.tasks" "$examples/new.tasks"
 expect_text out 'new: load 54.0%, no deadline missed'
 expect_text out 'chain drive: SLOWER'
-expect_text out '  new    12.5ms     12.5ms          22.5ms'
+expect_text out '  new     12.5ms     12.5ms          22.5ms'
+expect_text out 'Swap the priorities of motor (50) and traction (45).'
 
 expect_exit 0 "$examples/old.tasks" "$examples/old.tasks"
 expect_text out 'Troubled chains: none'
