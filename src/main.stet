@@ -19,6 +19,7 @@ data Options {
   new_file: cli.File,  // the task set after it
   length: Text?,       // how long to run, such as 500ms (default: until the schedule has repeated)
   no_swaps: Bool,      // don't try priority swaps, each of which takes a rerun
+  trace: Bool,         // list the reads and writes behind every age
 }
 
 Options is cli.Cli { old_file as "OLD", new_file as "NEW", length as "--for TIME" }
@@ -70,7 +71,7 @@ fn main() -> u8 {
   }
 
   swaps = if options.no_swaps { none } else { some(search.best_swaps(comparison)) }
-  io.with_stdout(add => add(report.text(comparison, swaps))) catch e {
+  io.with_stdout(add => add(report.text(comparison, swaps, options.trace))) catch e {
     return io.report(3, "how-old: the report is incomplete: {e}")
   }
 

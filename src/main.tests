@@ -91,6 +91,34 @@ test "a recommendation names the chains that pay for it" with scenarios {
   })
 }
 
+test "--trace lists the reads and writes behind each age" with scenarios {
+  trails = """
+      old: best and worst age is 5ms - 0ms = 5ms
+        0ms  a takes a sample
+        2ms  a writes x
+        2ms  b reads x
+        5ms  b gives the output
+      new: best age is 5ms - 0ms = 5ms
+        0ms  a takes a sample
+        2ms  a writes x
+        2ms  b reads x
+        5ms  b gives the output
+      new: worst age is 13ms - 0ms = 13ms
+         0ms  a takes a sample
+         2ms  a writes x
+        10ms  b reads x
+        13ms  b gives the output
+      No single priority swap shortens it safely.
+
+    Troubled chains: c
+
+    """
+  with_tool(() => {
+    result = run_on(pair, pair.replace("a period=10ms", "a period=20ms"), "--trace")
+    expect result.stdout.ends_with(trails)
+  })
+}
+
 // Each is a change to `pair` that leaves its chain with no output.
 table Silence | from: Str | to: Str                                       | reason: Str {
   renamed     | "reads=x" | "reads=y"                                     | "b reads no buffer that a writes"
@@ -104,7 +132,7 @@ test "a chain with no output is flagged with its cause, even if it had none befo
   broken = pair.replace(silence.from, silence.to)
   with_tool(() => {
     for old_text in [pair, broken[..]] {
-      result = run_on(old_text, broken)
+      result = run_on(old_text, broken, "--trace")
       expect_line(result, 1, "chain c: NO OUTPUT")
       expect_line(result, 1, "  new: no output, since {silence.reason}")
       expect_line(result, 1, "Troubled chains: c")

@@ -4,22 +4,24 @@ import ./advice { Advice }
 import ./comparison { Comparison, Version }
 import ./latency { Verdict }
 import ./micros { format }
+import ./tracker { Delay }
+import ./trail
 import ./workload
 
 // A chain as one version ran it.
 type Side { label: Text, version: read Version, chain: Size }
 
 // `swaps` has an item for each chain of the new set, or is none if no swaps were tried.
-pub fn text(comparison: Comparison, swaps: List<Advice?>?) -> Text {
+pub fn text(comparison: Comparison, swaps: List<Advice?>?, with_trails: Bool) -> Text {
   var sections: List<Text> = [heading(comparison)]
   for position in 0..comparison.after.set.chains.size {
-    sections.push(chain_section(comparison, position, swaps))
+    sections.push(chain_section(comparison, position, swaps, with_trails))
   }
 
   for position, chain in comparison.before.set.chains {
     if comparison.after.find_chain(chain.name) is none {
       side = Side { label: "old", version: comparison.before, chain: position }
-      sections.push("chain {chain.name}: only in the old set\n{details([side])}")
+      sections.push("chain {chain.name}: only in the old set\n{details([side], with_trails)}")
     }
   }
 
@@ -28,7 +30,12 @@ pub fn text(comparison: Comparison, swaps: List<Advice?>?) -> Text {
   sections.join("\n")
 }
 
-fn chain_section(comparison: Comparison, chain: Size, swaps: List<Advice?>?) -> Text {
+fn chain_section(
+  comparison: Comparison,
+  chain: Size,
+  swaps: List<Advice?>?,
+  with_trails: Bool,
+) -> Text {
   var sides = List<Side>()
   if comparison.old_position(chain) is some(earlier) {
     sides.push(Side { label: "old", version: comparison.before, chain: earlier })
@@ -47,7 +54,8 @@ fn chain_section(comparison: Comparison, chain: Size, swaps: List<Advice?>?) -> 
     }
   }
 
-  "chain {comparison.after.set.chains[chain].name}: {title(verdict)}\n{details(sides)}{conclusion}"
+  name = comparison.after.set.chains[chain].name
+  "chain {name}: {title(verdict)}\n{details(sides, with_trails)}{conclusion}"
 }
 
 fn recommendation(base: Version, best: Advice) -> Text {
@@ -106,7 +114,7 @@ fn deadlines(version: Version) -> Text {
   "{load}, DEADLINES MISSED: {misses.join(", ")}"
 }
 
-fn details(sides: [Side]) -> Text {
+fn details(sides: [Side], with_trails: Bool) -> Text {
   var out = ""
   paths = sides.map(side => side.task_names().join(" -> "))
   if paths.all(path => path == paths[0]) {
@@ -119,12 +127,11 @@ fn details(sides: [Side]) -> Text {
   var rows = List<List<Text>>()
   rows.push(["", "best age", "worst age", "worst reaction", "overwritten unread"])
   for side in sides { rows.push(side.row()) }
-  for line in unicode.format_table(rows, [:left, :right, :right, :right, :right]).lines() {
-    out.add("  {line}\n")
-  }
+  out.add(indented("  ", unicode.format_table(rows, [:left, :right, :right, :right, :right])))
 
   for side in sides {
     for remark in side.remarks() { out.add("  {side.label}: {remark}\n") }
+    if with_trails { out.add(side.trails()) }
   }
 
   out
@@ -178,6 +185,34 @@ fn Side.remarks(self) -> List<Text> {
   }
 
   remarks
+}
+
+fn Side.trails(self) -> Text {
+  tracker = @version.outcome.chains[@chain]
+  (some(best), some(worst)) = (tracker.best_age, tracker.worst_age) else return ""
+  if best == worst { return @trail("best and worst", best) }
+  @trail("best", best) + @trail("worst", worst)
+}
+
+fn Side.trail(self, kind: Str, age: Delay) -> Text {
+  chain = @version.set.chains[@chain]
+  visits = trail.retrace(@version.set, chain, age) else panic("an age has no trail")
+  names = @task_names()
+  var rows = List<List<Text>>(), input = "takes a sample"
+  for stage, visit in visits {
+    buffer = @version.set.buffer_after(chain, stage)
+    output: Text = if buffer is some(name) { "writes {name}" } else { "gives the output" }
+    rows.push([format(visit.read_at), "{names[stage]} {input}"])
+    rows.push([format(visit.written_at), "{names[stage]} {output}"])
+    if buffer is some(name) { input = "reads {name}" }
+  }
+
+  sum = "{format(age.output)} - {format(age.sampled)} = {format(age.length())}"
+  "  {@label}: {kind} age is {sum}\n{indented("    ", unicode.format_table(rows, [:right]))}"
+}
+
+fn indented(margin: Str, block: Str) -> Text {
+  block.lines().map(line => "{margin}{line}\n").join("")
 }
 
 // Names the first place that no sample got past, in a chain that has no output.

@@ -1,0 +1,36 @@
+import ./plain
+import ./samples
+import ./simulation
+import ./task_file
+
+test "it finds the way from a sample to an output, and makes up none" {
+  set = task_file.parse("""
+    task a period=10us run=2us priority=1 writes=x
+    task b period=10us run=3us priority=2 reads=x
+    chain c: a -> b
+    """)
+  expect retrace(set, set.chains[0], Delay { sampled: 3, output: 13 })
+    == [Visit { read_at: 3, written_at: 5 }, Visit { read_at: 10, written_at: 13 }]
+
+  (sampled, output) = each((0, 13), (3, 3), (3, 12), (3, 14), (3, 23))
+  expect retrace(set, set.chains[0], Delay { sampled, output }) is none
+}
+
+test "each age retraces to the jobs that the plain model finds" (seed: u64, end: u8) {
+  set = samples.random_set(seed)
+  jobs = plain.schedule(set.tasks, end)
+  for position, tracker in simulation.run(set, end).chains {
+    chain = set.chains[position]
+    for found in [tracker.best_age, tracker.worst_age] {
+      age = found else continue
+      visits = retrace(set, chain, age) else panic("an age has no trail")
+      expect visits[0].read_at == age.sampled and visits[visits.size - 1].written_at == age.output
+
+      output = jobs.first_where(job => job.finish == age.output) else panic("no job ended then")
+      path = plain.ancestry(set.tasks, jobs, chain, chain.tasks.size - 1, output)
+        else panic("that job had no sample")
+      expect visits.map(visit => (some(Int(visit.read_at)), some(Int(visit.written_at))))
+        == path.map(job => (job.start, job.finish))
+    }
+  }
+}
