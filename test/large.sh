@@ -1,0 +1,47 @@
+#!/bin/sh
+# Runs the built program on a controller of a real size, and on a long run.
+set -eu
+
+# Writes 120 tasks with a car's usual periods, from 1ms to 1s, and 24 chains of five tasks each. The
+# argument is the processor's load, in thousandths.
+task_set() {
+  awk -v load="$1" 'BEGIN {
+    n = 120
+    split("1 2 5 10 20 50 100 200 1000", periods)
+    for (i = 0; i < n; i++) {
+      period = periods[1 + int(i * 9 / n)]
+      printf "task t%d period=%dms run=%dus priority=%d writes=b%d reads=b%d\n",
+        i, period, period * load / n, n - i, i, (i + n - 17) % n
+    }
+    for (c = 0; c < n / 5; c++) {
+      printf "chain c%d: t%d", c, c * 5
+      for (k = 1; k < 5; k++) printf " -> t%d", (c * 5 + 17 * k) % n
+      print ""
+    }
+  }'
+}
+
+task_set 600 > old
+task_set 720 > new
+
+# This tries all 7,140 swaps.
+code=0
+"$PROGRAM" old new --trace > report || code=$?
+[ "$code" = 1 ]
+grep -q '^new: load 72.0%, no deadline missed$' report
+[ "$(grep -c '^chain ' report)" = 24 ]
+
+# Make the first recommended swap by hand. It has to give the ages that were promised, with no miss.
+set -- $(awk '/^chain /{ chain = $2 } /^  swap  /{ row = $2 " " $3 " " $4 }
+  /^  Swap /{ gsub(/[()]|\. /, " "); print chain, $5, $6, $8, $9, row; exit }' report)
+sed -e "/^task $2 /s/priority=$3/priority=$5/" -e "/^task $4 /s/priority=$5/priority=$3/" new > swapped
+"$PROGRAM" new swapped --no-swaps > rerun || [ $? = 1 ]
+grep -q '^new: load 72.0%, no deadline missed$' rerun
+grep -A4 "^chain $1 faster" rerun | grep -q "^  new  *$6  *$7  *$8 "
+
+# Ten minutes of driving, with 15 million jobs in each set, has the same ages as the default run.
+"$PROGRAM" old old > short
+"$PROGRAM" old old --for 600s > long
+ages() { awk '/^  (old|new)  /{ print $2, $3, $4 }' "$1"; }
+[ "$(ages long | wc -l)" = 48 ]
+[ "$(ages short)" = "$(ages long)" ]
