@@ -11,6 +11,9 @@ pub type Latency =
 
 pub fn measure(chain: Tracker, end: Micros) -> Latency {
   claim (result is :silent) == (chain.worst_age is none)
+  claim if result is :flowing(age, _) {
+    chain.worst_age is some(worst) and age == worst.output - worst.sampled
+  }
 
   age = chain.worst_age else return :silent
   newest = chain.newest_output_sample() else panic("an output has a sample")

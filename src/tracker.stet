@@ -3,12 +3,17 @@
 // A value's record of source times has one slot for each chain that it's on, so two paths from the
 // same sensor never mix. The slots are stored here, chain by chain, and their number is fixed
 // before the run begins.
+import ./history { Access, outputs, sample_read, sample_written }
 import ./micros { Micros }
 
 // The time from a sample to an output. A sample is identified by the time that it was taken.
 pub data Delay { sampled: Micros, output: Micros } where sampled <= output
 
-pub fn Delay.length(self) -> Micros { @output - @sampled }
+pub fn Delay.length(self) -> Micros {
+  claim result == @output - @sampled
+
+  @output - @sampled
+}
 
 // Counts the different samples that pass a point. They come in order, but may repeat.
 pub data Tally { count: Size = 0, newest: Micros? = none }
@@ -34,10 +39,33 @@ pub type Tracker {
   pub readonly worst_age: Delay? = none,
   // An input that changes just after one sample first shows when a newer sample reaches the output.
   pub readonly worst_reaction: Delay? = none,
+  history: ProofOnly<List<Access>> = proof_only([]),
 } where stages.size > 0
+  // Each slot has the sample that walking back through the reads and writes leads to.
+  claim every stage, slots in @stages {
+    slots.held == sample_read(@history, stage) and slots.buffered == sample_written(@history, stage)
+  }
+
+  // There are ages exactly if there was an output.
+  claim (@best_age is none) == outputs(@history, @stages.size - 1).is_empty()
+  claim (@worst_age is none) == outputs(@history, @stages.size - 1).is_empty()
+
+  // Both ages are real, and no output was younger than the best or older than the worst.
+  claim if @best_age is some(age) {
+    outputs(@history, @stages.size - 1).has((age.sampled, age.output))
+  }
+  claim if @worst_age is some(age) {
+    outputs(@history, @stages.size - 1).has((age.sampled, age.output))
+  }
+  claim if @best_age is some(best) and @worst_age is some(worst) {
+    every times in outputs(@history, @stages.size - 1) {
+      best.output - best.sampled <= times.1 - times.0 <= worst.output - worst.sampled
+    }
+  }
 
 pub fn Tracker.new(stage_count: Size) -> Tracker {
   require stage_count > 0
+  claim result.history.is_empty() and result.stages.size == stage_count
 
   Tracker { stages: List.filled(stage_count, Stage {}) }
 }
@@ -45,7 +73,9 @@ pub fn Tracker.new(stage_count: Size) -> Tracker {
 // A job starts. At the first stage it takes a sample, and at the others it reads the latest value.
 pub inline fn Tracker.read(edit self, stage: Size, time: Micros) {
   require stage < @stages.size
+  claim @history == old @history + [:read(stage, time)]
 
+  @history = proof_only(@history + [:read(stage, time)])
   slot: Micros? = if stage == 0 { time } else { @stages[stage - 1].buffered }
   @stages[stage].held = slot
   if slot is some(sample) { @stages[stage].received.note(sample) }
@@ -54,7 +84,9 @@ pub inline fn Tracker.read(edit self, stage: Size, time: Micros) {
 // A job finishes, and publishes a value that has the slot which it read.
 pub inline fn Tracker.write(edit self, stage: Size, time: Micros) {
   require stage < @stages.size
+  claim @history == old @history + [:write(stage, time)]
 
+  @history = proof_only(@history + [:write(stage, time)])
   slot = @stages[stage].held
   @stages[stage].buffered = slot
   sample = slot else return
@@ -73,7 +105,9 @@ pub inline fn Tracker.write(edit self, stage: Size, time: Micros) {
 // Some other task publishes to the buffer that follows this stage.
 pub inline fn Tracker.overwrite(edit self, stage: Size) {
   require stage < @stages.size
+  claim @history == old @history + [:overwrite(stage)]
 
+  @history = proof_only(@history + [:overwrite(stage)])
   @stages[stage].buffered = none
 }
 
