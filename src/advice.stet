@@ -1,8 +1,9 @@
 // Decides whether a priority swap may be recommended. Only this module can make an Advice, so a
 // search can propose anything without being trusted.
 import ./comparison { Version }
-import ./latency
-import ./task_set { TaskSet }
+import ./latency { Latency }
+import ./simulation
+import ./task_set { Task, TaskSet }
 
 // Two tasks that exchange their priorities.
 pub data Swap { first: Size, second: Size }
@@ -10,6 +11,20 @@ pub data Swap { first: Size, second: Size }
 pub type Advice { pub readonly swap: Swap, pub readonly rerun: Version }
 
 pub fn Swap.apply(self, set: TaskSet) -> TaskSet {
+  // The two priorities change places, and nothing else changes.
+  claim result.chains == set.chains and result.tasks.size == set.tasks.size
+  claim every position, task in set.tasks {
+    source = if position == @first {
+      @second
+    } else if position == @second {
+      @first
+    } else {
+      position
+    }
+
+    result.tasks[position] == Task { ..task, priority: set.tasks[source].priority }
+  }
+
   var swapped = copy set
   swapped.tasks[@first].priority = set.tasks[@second].priority
   swapped.tasks[@second].priority = set.tasks[@first].priority
@@ -18,10 +33,46 @@ pub fn Swap.apply(self, set: TaskSet) -> TaskSet {
 
 // Reruns the set with the swap, and approves it if that shortens the chain and does no harm.
 pub fn approve(base: Version, chain: Size, swap: Swap) -> Advice? {
+  // The rerun is of this very swap, and is as long as the run that it's compared with.
+  claim if result is some(advice) {
+    advice.swap == swap
+      and advice.rerun.set == swap.apply(base.set)
+      and identical(advice.rerun.outcome, simulation.run(swap.apply(base.set), base.outcome.end))
+  }
+
+  claim if result is some(advice) { is_shorter(base.latency(chain), advice.rerun.latency(chain)) }
+
+  // Every job that's late in the rerun was late already.
+  claim if result is some(advice) {
+    every task, jobs in advice.rerun.outcome.missed {
+      every job: Int {
+        if jobs.has(job) { base.outcome.missed[task].has(job) }
+      }
+    }
+  }
+
+  // No chain that flowed is brought to a stop.
+  claim if result is some(advice) {
+    every other in 0..base.set.chains.size {
+      if base.latency(other) is :flowing(_, _) { advice.rerun.latency(other) is :flowing(_, _) }
+    }
+  }
+
   rerun = Version(swap.apply(base.set), base.outcome.end)
   if not latency.is_shortened(base.latency(chain), rerun.latency(chain)) { return none }
   if adds_a_miss(base, rerun) or stops_a_chain(base, rerun) { return none }
   Advice { swap, rerun }
+}
+
+// The chain flows afterward. If it did before, it gained on one measure and lost on neither.
+spec fn is_shorter(before: Latency, after: Latency) -> Bool {
+  match (before, after) {
+    (:flowing(old_age, old_reaction), :flowing(age, reaction)) =>
+      (age < old_age and reaction <= old_reaction) or (age <= old_age and reaction < old_reaction)
+    (:stalled(waited), :flowing(_, reaction)) => reaction <= waited
+    (:silent, :flowing(_, _)) => true
+    else => false
+  }
 }
 
 // Counting misses wouldn't do, since a swap can rescue two jobs and make a third one late.
