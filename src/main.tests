@@ -179,6 +179,14 @@ test "chains are paired by name, and one that's in only one set is still shown" 
   })
 }
 
+test "a chain that takes a shorter path is faster, and both paths are shown" with scenarios {
+  with_tool(() => {
+    result = run_on(pair, pair.replace("a -> b", "b"))
+    expect result.stdout.contains("chain c: faster\n  old: a -> b\n  new: b\n")
+    expect result.exit_code == 0
+  })
+}
+
 test "a short run says that it may have missed something" with scenarios {
   with_tool(() => {
     expect run_on(pair, pair, "--for 69ms").stdout.contains("may not cover the whole schedule")

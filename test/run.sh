@@ -31,5 +31,12 @@ expect_text out 'Troubled chains: none'
 expect_exit 2 missing missing
 expect_text err 'no such file or folder'
 
+if [ -w /dev/full ]; then
+  code=0
+  "$PROGRAM" "$examples/old.tasks" "$examples/old.tasks" > /dev/full 2> err || code=$?
+  [ "$code" = 3 ]
+  expect_text err 'the report is incomplete'
+fi
+
 expect_exit 0 --help
 expect_text out usage
