@@ -1,3 +1,5 @@
+import ./plain_rules { Run }
+import ./samples
 import ./task_file
 
 // The reader runs before the writer, so it gets each sample a period late.
@@ -56,4 +58,19 @@ test "a swap that cuts off another chain isn't approved" {
     """
   expect approve_first_two(text) is not none
   expect approve_first_two("{text}\nchain other: a -> d") is none
+}
+
+test "it approves just the swaps that the plain rules allow" (seed: u64, end: u8) {
+  set = samples.random_set(seed)
+  base = Version(set, end)
+  plain_base = Run(set, end)
+  for second in 0..set.tasks.size {
+    for first in 0..second {
+      plain_rerun = plain_base.with_swap(first, second)
+      for chain in 0..set.chains.size {
+        expect (approve(base, chain, Swap { first, second }) is not none)
+          == plain_rules.may_recommend(plain_base, plain_rerun, chain)
+      }
+    }
+  }
 }

@@ -1,3 +1,5 @@
+import ./plain_rules { Run }
+import ./samples
 import ./simulation
 import ./task_file
 
@@ -24,6 +26,19 @@ test "a chain that's starved from the start is silent, and one that's starved la
   hog = "\ntask hog period=10us run=10us priority=9"
   expect latency_of(flowing_set + hog, 100) == :silent
   expect latency_of(flowing_set + hog + " offset=30us", 100) == :stalled(80)
+}
+
+test "a chain has stalled as soon as its wait can only end in a longer reaction than any before" {
+  // The last sample to get through is taken at 20us, and every reaction until then takes 15us.
+  starved = "{flowing_set}\ntask hog period=10us run=10us priority=9 offset=30us"
+  expect latency_of(starved, 34) == :flowing(5, 15)
+  expect latency_of(starved, 35) == :stalled(15)
+}
+
+test "it agrees with the plain rules, wherever the run ends" (seed: u64, end: u8) {
+  set = samples.random_set(seed)
+  expect simulation.run(set, end).chains.map(chain => measure(chain, end))
+    == Run(set, end).latencies
 }
 
 test is_shortened {

@@ -1,4 +1,5 @@
 import ./plain
+import ./plain_rules { Run }
 import ./samples
 import ./task_file
 import ./task_set { TaskSet }
@@ -50,6 +51,35 @@ test "a swap that spares the other chains beats one that gains more" {
     "small period=20us run=1us priority=1",
   )
   expect swaps_for(old_text, with_other) == [Swap { first: 1, second: 3 }, none]
+}
+
+test "slowing another chain doesn't count against a swap, unless that leaves it troubled" {
+  new_text = """
+    task big   period=20us run=5us priority=4 reads=x
+    task small period=20us run=1us priority=3
+    task a     period=20us run=1us priority=9 deadline=1us writes=x
+    task b     period=20us run=1us priority=2 reads=x
+    chain c: a -> b
+    chain other: a -> big
+    """
+
+  // With small first, the other chain was as slow in the old set as the best swap makes it.
+  old_text = new_text.replace("priority=3", "priority=5").replace("priority=2", "priority=6")
+  expect swaps_for(old_text, new_text) == [Swap { first: 0, second: 3 }, none]
+}
+
+test "of two swaps that do as well, the one with the closer priorities wins" {
+  text = """
+    task a    period=20us run=1us priority=9 deadline=1us writes=x
+    task hog  period=20us run=3us priority=5 offset=1us
+    task idle period=20us run=1us priority=IDLE offset=15us
+    task b    period=20us run=1us priority=3 reads=x
+    chain c: a -> b
+    """
+
+  // Any swap that puts b above hog does as well as another.
+  expect swaps_for(in_order, text.replace("IDLE", "6")) == [Swap { first: 1, second: 3 }]
+  expect swaps_for(in_order, text.replace("IDLE", "2")) == [Swap { first: 1, second: 3 }]
 }
 
 // The worst age and the worst reaction, by the plain model. A reaction that the run cut short
@@ -115,5 +145,15 @@ test "it finds a swap that's as good as the best of all that can be approved" (s
     }
 
     expect found[chain].map(best => merit(comparison, chain, best)) == merits.min()
+  }
+}
+
+test "it picks the very swap that the plain rules rank first" (seed: u64) {
+  comparison = shuffled_update(seed)
+  old_run = Run(comparison.before.set, 150)
+  new_run = Run(comparison.after.set, 150)
+  for chain, found in best_swaps(comparison) {
+    expect found.map(best => (Int(best.swap.first), Int(best.swap.second)))
+      == plain_rules.best_swap(old_run, new_run, chain)
   }
 }

@@ -1,0 +1,96 @@
+// The rules for verdicts and swaps, written from README.md and NOTES.md on top of the plain model.
+// They call none of the code that they check.
+import ./latency { Latency }
+import ./plain
+import ./task_set { TaskSet }
+
+// What the plain model saw of a task set.
+pub data Run { set: TaskSet, end: Int, latencies: List<Latency>, misses: List<(Int, Int)> }
+
+pub fn Run.new(set: TaskSet, end: Int) -> Run {
+  jobs = plain.schedule(set.tasks, end)
+  Run {
+    set,
+    end,
+    latencies: set.chains.map(chain => latency_from(plain.outputs(set.tasks, jobs, chain), end)),
+    misses: plain.misses(set.tasks, jobs, end),
+  }
+}
+
+fn latency_from(outputs: [(Int, Int)], end: Int) -> Latency {
+  age = outputs.map(times => times.1 - times.0).max() else return :silent
+  newest = outputs.map(times => times.0).max() else panic("there's an output")
+  finished = plain.reactions(outputs).map(times => times.1 - times.0).max() else 0
+
+  // The newest sample's reaction can't finish until a microsecond after the end.
+  if end + 1 - newest > finished { :stalled(end - newest) } else { :flowing(age, finished) }
+}
+
+// Returns how the old set ran the chain that has the same name as this one of the new set.
+pub fn earlier(old_run: Run, new_run: Run, chain: Size) -> Latency? {
+  name = new_run.set.chains[chain].name
+  old_run.latencies[try old_run.set.chains.find_where(other => other.name == name)]
+}
+
+// Returns true if the chain flows both times, and its worst age or reaction grew.
+pub fn is_slower(before: Latency?, after: Latency) -> Bool {
+  (some(:flowing(old_age, old_reaction)), :flowing(age, reaction)) =
+    (before, after) else return false
+  max(age - old_age, reaction - old_reaction) > 0
+}
+
+pub fn is_troubled(old_run: Run, new_run: Run, chain: Size) -> Bool {
+  after = new_run.latencies[chain]
+  after is not :flowing(_, _) or is_slower(earlier(old_run, new_run, chain), after)
+}
+
+pub fn Run.with_swap(self, first: Size, second: Size) -> Run {
+  var set = copy @set
+  set.tasks.edit_two(first, second, (a, b) => swap(edit a.priority, edit b.priority))
+  Run(set, @end)
+}
+
+pub fn may_recommend(base: Run, rerun: Run, chain: Size) -> Bool {
+  before = base.latencies[chain]
+  after = rerun.latencies[chain]
+  :flowing(_, reaction) = after else return false
+  if before is :stalled(waited) and reaction > waited { return false }
+  if before is :flowing(_, _) and (is_slower(before, after) or not is_slower(after, before)) {
+    return false
+  }
+
+  for other, latency in base.latencies {
+    match (latency, rerun.latencies[other]) {
+      (:flowing(_, _), :silent | :stalled(_)) | (:stalled(_), :silent) => return false
+      (:stalled(old_wait), :stalled(waited)) if waited > old_wait => return false
+      else => {}
+    }
+  }
+
+  rerun.misses.all(job => base.misses.has(job))
+}
+
+// Returns the two tasks of the best swap for a troubled chain, by rerunning every pair in full.
+pub fn best_swap(old_run: Run, new_run: Run, chain: Size) -> (Int, Int)? {
+  if not is_troubled(old_run, new_run, chain) { return none }
+  tasks = new_run.set.tasks
+  var ranked = List<((Int, Int, Int, Int), (Int, Int))>()
+  for second in 0..tasks.size {
+    for first in 0..second {
+      rerun = new_run.with_swap(first, second)
+      if not may_recommend(new_run, rerun, chain) { continue }
+      :flowing(age, reaction) = rerun.latencies[chain] else panic("a shortened chain flows")
+      var harmed = 0
+      for other, latency in rerun.latencies {
+        if is_slower(new_run.latencies[other], latency) and is_troubled(old_run, rerun, other) {
+          harmed += 1
+        }
+      }
+
+      priorities = [tasks[first].priority, tasks[second].priority].sorted()
+      ranked.push(((harmed, reaction, age, priorities[1] - priorities[0]), (first, second)))
+    }
+  }
+
+  (try ranked.min()).1
+}
