@@ -1,5 +1,8 @@
 // These tests run the real main on a simulated machine.
 import server/scenarios { CommandResult, run_command, write_file }
+import ./plain_report
+import ./plain_rules { Run }
+import ./samples
 
 const pair = """
   task a period=10ms run=2ms priority=2 writes=x
@@ -191,6 +194,52 @@ test "a short run says that it may have missed something" with scenarios {
   with_tool(() => {
     expect run_on(pair, pair, "--for 69ms").stdout.contains("may not cover the whole schedule")
     expect not run_on(pair, pair, "--for 70ms").stdout.contains("may not cover")
+  })
+}
+
+test "a run is short if it's short for either set" with scenarios {
+  // This needs 120ms, and `pair` needs 70ms.
+  slow = pair.replace("b period=10ms", "b period=20ms")
+  (old_text, new_text) = each((pair[..], slow[..]), (slow[..], pair[..]))
+  with_tool(() => {
+    expect run_on(old_text, new_text, "--for 119ms").stdout.contains("may not cover")
+    expect not run_on(old_text, new_text, "--for 120ms").stdout.contains("may not cover")
+    expect run_on(old_text, new_text).stdout.starts_with("Ran each task set for 120ms.\nold: ")
+  })
+}
+
+test "a row has both ages, and adds up what was lost in every buffer" with scenarios {
+  text = """
+    task a period=10ms run=1ms priority=3 writes=x
+    task b period=20ms run=1ms priority=2 reads=x writes=y
+    task d period=30ms run=1ms priority=1 reads=y
+    chain c: a -> b -> d
+    """
+  lines = """
+      new       3ms       12ms            43ms             6 of 12
+      old: 5 samples overwritten in x, unread by b
+      old: 1 sample overwritten in y, unread by d
+      new: 5 samples overwritten in x, unread by b
+      new: 1 sample overwritten in y, unread by d
+    """
+  with_tool(() => {
+    expect run_on(text, text, "--for 115ms").stdout.contains(lines)
+  })
+}
+
+test "the report and the exit code agree with the plain model" (seed: u64, update: u64, length: u8)
+    with scenarios {
+  end = Int(length) + 1
+  old_run = Run(samples.random_set(seed), end)
+  new_run = Run(samples.random_update(old_run.set, update), end)
+  with_tool(() => {
+    result = run_on(samples.file_text(old_run.set), samples.file_text(new_run.set), "--for {end}us")
+    expect plain_report.findings_in(result.stdout) == plain_report.findings(old_run, new_run)
+    expect result.exit_code == plain_report.exit_code(old_run, new_run)
+
+    loads = result.stdout.lines().filter(line => line.contains(": load "))
+    expect loads[0].ends_with(plain_report.deadlines(old_run))
+    expect loads[1].ends_with(plain_report.deadlines(new_run))
   })
 }
 

@@ -33,3 +33,36 @@ pub fn random_set(seed: u64) -> TaskSet {
 
   TaskSet { tasks, chains }
 }
+
+// Changes a set as an update might. Priorities move, a run time may change, and the chains may be
+// listed in another order or renamed.
+pub fn random_update(set: TaskSet, seed: u64) -> TaskSet {
+  var rng = random.new(seed), updated = copy set
+  var priorities = set.tasks.map(task => task.priority)
+  rng.shuffle(edit priorities)
+  for position, priority in priorities { updated.tasks[position].priority = priority }
+  if rng.chance(0.3) {
+    updated.tasks[rng.below(set.tasks.size)].run = 1 + rng.below(3)
+  }
+
+  rng.shuffle(edit updated.chains)
+  if rng.chance(0.2) { updated.chains[0].name = "renamed" }
+  updated
+}
+
+pub fn file_text(set: TaskSet) -> Text {
+  var text = ""
+  for task in set.tasks {
+    text.add("task {task.name} period={task.period}us run={task.run}us priority={task.priority}")
+    text.add(" offset={task.offset}us deadline={task.deadline}us")
+    if not task.reads.is_empty() { text.add(" reads={task.reads.join(",")}") }
+    if not task.writes.is_empty() { text.add(" writes={task.writes.join(",")}") }
+    text.add("\n")
+  }
+
+  for chain in set.chains {
+    text.add("chain {chain.name}: {chain.tasks.map(task => set.tasks[task].name).join(" -> ")}\n")
+  }
+
+  text
+}

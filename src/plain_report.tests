@@ -1,0 +1,119 @@
+// What the report should say, by the plain model. Columns have a single space between them.
+import ./latency { Latency }
+import ./micros { format }
+import ./plain
+import ./plain_rules { Run }
+
+// Returns a report's titles, rows, swaps and last line, in the form that `findings` gives them.
+pub fn findings_in(report: Str) -> List<Text> {
+  starts = ["chain ", "old ", "new ", "swap ", "Swap ", "But ", "No single ", "Troubled "]
+  report.lines()
+    .map(line => line.words().list().join(" "))
+    .filter(line => starts.any(start => line.starts_with(start)))
+}
+
+pub fn findings(old_run: Run, new_run: Run) -> List<Text> {
+  var lines = List<Text>(), troubled = List<Text>()
+  for position, chain in new_run.set.chains {
+    before = plain_rules.earlier(old_run, new_run, position)
+    lines.push("chain {chain.name}: {title(before, new_run.latencies[position])}")
+    for other, old_chain in old_run.set.chains {
+      if old_chain.name == chain.name { lines.push(row("old", old_run, other)) }
+    }
+
+    lines.push(row("new", new_run, position))
+    if plain_rules.is_troubled(old_run, new_run, position) {
+      troubled.push(chain.name)
+      lines += swap_lines(old_run, new_run, position)
+    }
+  }
+
+  for position, chain in old_run.set.chains {
+    if new_run.set.chains.all(other => other.name != chain.name) {
+      lines += ["chain {chain.name}: only in the old set", row("old", old_run, position)]
+    }
+  }
+
+  lines + ["Troubled chains: {if troubled.is_empty() { "none" } else { troubled.join(", ") }}"]
+}
+
+fn title(before: Latency?, after: Latency) -> Str {
+  if after is :silent { return "NO OUTPUT" }
+  if after is :stalled(_) { return "STALLED" }
+  if plain_rules.is_slower(before, after) { return "SLOWER" }
+  if before is none { return "only in the new set" }
+  if before is not some(:flowing(_, _)) { return "recovered" }
+  if before == after { "same worst case" } else { "faster" }
+}
+
+fn row(label: Str, run: Run, position: Size) -> Text {
+  chain = run.set.chains[position]
+  jobs = plain.schedule(run.set.tasks, run.end)
+  ages = plain.outputs(run.set.tasks, jobs, chain).map(times => times.1 - times.0)
+  best = ages.min().map(age => format(age)) else "-"
+  worst = ages.max().map(age => format(age)) else "-"
+  reaction: Text = match run.latencies[position] {
+    :silent => "-"
+    :stalled(waited) => "over {format(waited)}"
+    :flowing(_, longest) => format(longest)
+  }
+
+  var lost = 0
+  for stage in 0..chain.tasks.size - 1 {
+    lost += plain.overwritten_unread(run.set.tasks, jobs, chain, stage, run.end)
+  }
+
+  // A first task that shares no buffer with the second publishes nothing to the chain.
+  is_linked = chain.tasks.size == 1
+    or run.set.tasks[chain.tasks[0]].writes.any(
+      name => run.set.tasks[chain.tasks[1]].reads.has(name)
+    )
+  published = jobs.count(job => is_linked and job.task == chain.tasks[0] and job.finish is not none)
+  "{label} {best} {worst} {reaction} {lost} of {published}"
+}
+
+fn swap_lines(old_run: Run, new_run: Run, chain: Size) -> List<Text> {
+  (first, second) = plain_rules.best_swap(old_run, new_run, chain)
+    else return ["No single priority swap shortens it safely."]
+  rerun = new_run.with_swap(first, second)
+  tasks = [first, second].map(task => new_run.set.tasks[task])
+  named = tasks.map(task => "{task.name} ({task.priority})").join(" and ")
+  var lines: List<Text> = [
+    row("swap", rerun, chain),
+    "Swap the priorities of {named}. The rerun adds no missed deadline.",
+  ]
+
+  for other, before in new_run.latencies {
+    after = rerun.latencies[other]
+    if (before, after) is (:flowing(old_age, old_reaction), :flowing(age, reaction))
+        and plain_rules.is_slower(before, after) {
+      ages = "worst age {format(old_age)} -> {format(age)}"
+      reactions = "worst reaction {format(old_reaction)} -> {format(reaction)}"
+      lines.push("But it slows {new_run.set.chains[other].name}: {ages}, {reactions}.")
+    }
+  }
+
+  lines
+}
+
+// Returns the end of a set's line in the heading.
+pub fn deadlines(run: Run) -> Text {
+  var counts = List<Text>()
+  for position, task in run.set.tasks {
+    count = run.misses.count(job => job.0 == position)
+    if count > 0 { counts.push("{count} by {task.name}") }
+  }
+
+  if counts.is_empty() { "no deadline missed" } else { "DEADLINES MISSED: {counts.join(", ")}" }
+}
+
+pub fn exit_code(old_run: Run, new_run: Run) -> u8 {
+  for chain in 0..new_run.set.chains.size {
+    if plain_rules.is_troubled(old_run, new_run, chain) { return 1 }
+  }
+
+  var cycle = 1
+  for task in new_run.set.tasks { cycle *= task.period }
+  demand = new_run.set.tasks.sum(task => cycle / task.period * task.run)
+  if demand > cycle or not new_run.misses.is_empty() { 1 } else { 0 }
+}
