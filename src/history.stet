@@ -1,4 +1,4 @@
-// Says what it means for an age to be real. Only claims use this, and none of it is ever run.
+// Says what it means for an age or a reaction to be real. Only claims use this, and it never runs.
 //
 // The tracker carries a sample's time forward. These definitions go the other way: they start from
 // an output, and walk back through a chain's reads and writes to the sample.
@@ -42,4 +42,33 @@ pub spec fn outputs(history: [Access], last_stage: Int) -> [(Micros, Micros)] {
   } else {
     outputs(earlier, last_stage)
   }
+}
+
+// When a sample newer than this one first came out. That ends this sample's reaction.
+pub spec fn superseded_at(all_outputs: [(Micros, Micros)], sample: Int) -> Micros? {
+  latest = all_outputs.last() else return none
+  if superseded_at(all_outputs[..all_outputs.size - 1], sample) is some(time) { return time }
+  if latest.0 > sample { latest.1 } else { none }
+}
+
+// The newest of the samples that have come out.
+pub spec fn newest_sample(all_outputs: [(Micros, Micros)]) -> Micros? {
+  claim (result is none) == all_outputs.is_empty()
+  claim if result is some(newest) { came_out(all_outputs, newest) }
+  claim if result is some(newest) {
+    every times in all_outputs { times.0 <= newest }
+  }
+
+  latest = all_outputs.last() else return none
+  max(newest_sample(all_outputs[..all_outputs.size - 1]) else 0, latest.0)
+}
+
+pub spec fn came_out(all_outputs: [(Micros, Micros)], sample: Int) -> Bool {
+  any times in all_outputs { times.0 == sample }
+}
+
+pub proof fn only_the_newest_waits(all_outputs: [(Micros, Micros)], sample: Int) {
+  about superseded_at(all_outputs, sample)
+  claim (superseded_at(all_outputs, sample) is not none)
+    == (newest_sample(all_outputs) is some(newest) and newest > sample)
 }

@@ -1,4 +1,5 @@
 // Sums up how slow a chain was, and judges one run of it against another.
+import ./history { newest_sample, superseded_at }
 import ./micros { Micros }
 import ./tracker { Tracker }
 
@@ -13,6 +14,30 @@ pub fn measure(chain: Tracker, end: Micros) -> Latency {
   claim (result is :silent) == (chain.worst_age is none)
   claim if result is :flowing(age, _) {
     chain.worst_age is some(worst) and age == worst.output - worst.sampled
+  }
+
+  claim if result is :flowing(_, reaction) {
+    chain.worst_reaction is some(worst) and reaction == worst.output - worst.sampled
+  }
+
+  // It has stalled exactly if the newest sample has already waited as long as any other did.
+  claim if newest_sample(chain.outputs()) is some(newest) {
+    is_longest = every times in chain.outputs() {
+      if superseded_at(chain.outputs(), times.0) is some(time) { time - times.0 <= end - newest }
+    }
+
+    if is_longest {
+      result is :stalled(waited) and waited == end - newest
+    } else {
+      result is :flowing(_, _)
+    }
+  }
+
+  // No input takes longer to show than a flowing chain's worst reaction, even as the run ends.
+  claim if result is :flowing(_, reaction) {
+    every times in chain.outputs() {
+      (superseded_at(chain.outputs(), times.0) else end + 1) - times.0 <= reaction
+    }
   }
 
   age = chain.worst_age else return :silent

@@ -3,7 +3,9 @@
 // A value's record of source times has one slot for each chain that it's on, so two paths from the
 // same sensor never mix. The slots are stored here, chain by chain, and their number is fixed
 // before the run begins.
-import ./history { Access, outputs, sample_read, sample_written }
+import ./history {
+  Access, came_out, newest_sample, outputs, sample_read, sample_written, superseded_at,
+}
 import ./micros { Micros }
 
 // The time from a sample to an output. A sample is identified by the time that it was taken.
@@ -39,7 +41,7 @@ pub type Tracker {
   pub readonly worst_age: Delay? = none,
   // An input that changes just after one sample first shows when a newer sample reaches the output.
   pub readonly worst_reaction: Delay? = none,
-  history: ProofOnly<List<Access>> = proof_only([]),
+  pub readonly history: ProofOnly<List<Access>> = proof_only([]),
 } where stages.size > 0
   // Each slot has the sample that walking back through the reads and writes leads to.
   claim every stage, slots in @stages {
@@ -63,6 +65,35 @@ pub type Tracker {
     }
   }
 
+  // The worst reaction is real, and no sample that came out took longer to be superseded.
+  claim if @worst_reaction is some(worst) {
+    came_out(outputs(@history, @stages.size - 1), worst.sampled)
+      and superseded_at(outputs(@history, @stages.size - 1), worst.sampled) == worst.output
+  }
+  claim every times in outputs(@history, @stages.size - 1) {
+    if superseded_at(outputs(@history, @stages.size - 1), times.0) is some(time) {
+      @worst_reaction is some(worst) and time - times.0 <= worst.output - worst.sampled
+    }
+  }
+
+  // Samples never overtake each other, so the latest output has the newest one.
+  claim is_in_order(@stages)
+  claim @stages[@stages.size - 1].sent.newest == newest_sample(outputs(@history, @stages.size - 1))
+
+// Each point on the chain has a sample that's no newer than the one before it has.
+spec fn is_in_order(stages: [Stage]) -> Bool {
+  every at, stage in stages {
+    received = stage.received.newest else -1
+    (stage.sent.newest else -1) <= received
+      and (at == 0 or received <= (stages[at - 1].sent.newest else -1))
+      and (stage.held is none or stage.held == stage.received.newest)
+      and (stage.buffered is none or stage.buffered == stage.sent.newest)
+  }
+}
+
+// The sample's time and the output's time, for each output so far.
+pub spec fn Tracker.outputs(self) -> [(Micros, Micros)] { outputs(@history, @stages.size - 1) }
+
 pub fn Tracker.new(stage_count: Size) -> Tracker {
   require stage_count > 0
   claim result.history.is_empty() and result.stages.size == stage_count
@@ -73,6 +104,7 @@ pub fn Tracker.new(stage_count: Size) -> Tracker {
 // A job starts. At the first stage it takes a sample, and at the others it reads the latest value.
 pub inline fn Tracker.read(edit self, stage: Size, time: Micros) {
   require stage < @stages.size
+  require stage > 0 or time >= (@stages[0].received.newest else 0)
   claim @history == old @history + [:read(stage, time)]
 
   @history = proof_only(@history + [:read(stage, time)])
@@ -94,7 +126,7 @@ pub inline fn Tracker.write(edit self, stage: Size, time: Micros) {
     age = Delay { sampled: sample, output: time }
     keep_shorter(edit @best_age, age)
     keep_longer(edit @worst_age, age)
-    if @newest_output_sample() is some(previous) and previous != sample {
+    if @stages[stage].sent.newest is some(previous) and previous != sample {
       keep_longer(edit @worst_reaction, Delay { sampled: previous, output: time })
     }
   }
