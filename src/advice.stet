@@ -76,7 +76,7 @@ spec fn is_shorter(before: Latency, after: Latency) -> Bool {
 }
 
 // Counting misses wouldn't do, since a swap can rescue two jobs and make a third one late.
-fn adds_a_miss(base: Version, rerun: Version) -> Bool {
+pub fn adds_a_miss(base: Version, rerun: Version) -> Bool {
   for task, jobs in rerun.outcome.missed {
     if not base.outcome.missed[task].has_all(jobs) { return true }
   }

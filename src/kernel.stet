@@ -6,11 +6,14 @@ import bitset { BitSet }
 import ./micros { Micros, Span }
 import ./task_set { Task }
 
-// A task is named by its position in the list that the kernel was given.
-pub type Event =
-  | start(task: Size, time: Micros)  // A job runs for the first time. Resuming isn't an event.
-  | finish(task: Size, time: Micros)
-  | miss(task: Size, job: Size)  // The job finished late, or was overdue when the run ended.
+// A stretch of time in which one job has the processor. A task is named by its position in the list
+// that the kernel was given.
+pub data Turn {
+  task: Size,
+  start: Micros?,          // It's none if the job is resuming.
+  finish: Micros? = none,  // It's none if the job has work left.
+  late_job: Size? = none,  // The job's number, if it finished after its deadline.
+}
 
 // A task's oldest unfinished job, which may not have been released yet. Later jobs wait behind it,
 // so a backlog takes no memory.
@@ -31,38 +34,31 @@ type Timer { period: Span, ranks: BitSet }
 data Alarm { time: Int, timer: Size }
 
 // A task's rank is its position in `controls`, where the most urgent comes first.
-type Kernel {
+pub type Kernel {
   controls: List<Control>,
   ready: BitSet,
   timers: List<Timer>,
   alarms: Heap<Alarm>,
+  missed: List<BitSet>,  // For each task, the numbers of the jobs that have finished late.
   now: Micros = 0,
+  horizon: Micros = 0,  // The next release, or the end if that's sooner.
+  end: Micros,
 }
 
-// Runs the tasks from time 0 until `end`, and passes on each event in the order that it happens. To
-// stop early, make `handle` fail.
-pub fn run<E>(tasks: [Task], end: Micros, handle: fn(Event) fails E) {
-  var kernel = Kernel.new(tasks)
-  while kernel.now < end {
-    next_release = kernel.release_due_jobs() else end
-    kernel.dispatch(min(next_release, end), handle)
-  }
-
-  for control in kernel.controls {
-    var job = control.job, due = control.release + control.deadline
-    while due <= end {
-      handle(:miss(control.task, job))
-      job += 1
-      due += control.period
-    }
-  }
-}
-
-fn Kernel.new(tasks: [Task]) -> Kernel {
+// Sets up a run of the tasks from time 0 until `end`.
+pub fn Kernel.new(tasks: [Task], end: Micros) -> Kernel {
   var order = List.filled_by(tasks.size, task => task)
   order.sort_with((a, b) => tasks[a].priority > tasks[b].priority)
 
-  var kernel = Kernel { controls: [], ready: BitSet.new(), timers: [], alarms: Heap() }
+  var kernel = Kernel {
+    controls: [],
+    ready: BitSet.new(),
+    timers: [],
+    alarms: Heap(),
+    missed: List.filled(tasks.size, BitSet.new()),
+    end,
+  }
+
   var timer_positions = Map<(Int, Int), Size>()
   for rank, position in order {
     task = tasks[position]
@@ -101,27 +97,43 @@ fn Kernel.release_due_jobs(edit self) -> Int? {
   }
 }
 
-// Runs jobs until `horizon`. Nothing is released before then, so only the last can be preempted.
-fn Kernel.dispatch<E>(edit self, horizon: Micros, handle: fn(Event) fails E) {
-  while @now < horizon {
-    rank = @most_urgent() else break
-    edit control = @controls[rank]
-    if control.work_left == control.run { handle(:start(control.task, @now)) }
-    if control.work_left > horizon - @now {
-      control.work_left -= horizon - @now
-      break
-    }
-
-    @now += control.work_left
-    handle(:finish(control.task, @now))
-    if @now > control.release + control.deadline { handle(:miss(control.task, control.job)) }
-    control.job += 1
-    control.release += control.period
-    control.work_left = control.run
-    if control.release > @now { @ready.remove(rank) }
+// Runs the next job for as long as it can. Returns none when the run has ended.
+pub inline fn Kernel.next_turn(edit self) -> Turn? {
+  while @now < @end {
+    if @now == @horizon { @horizon = min(@release_due_jobs() else @end, @end) }
+    if @most_urgent() is some(rank) { return @dispatch(rank) }
+    @now = @horizon
   }
 
-  @now = horizon
+  none
+}
+
+// Runs a job until it finishes, or until the horizon, when another may preempt it.
+inline fn Kernel.dispatch(edit self, rank: Size) -> Turn {
+  edit control = @controls[rank]
+  var turn = Turn {
+    task: control.task,
+    start: if control.work_left == control.run { @now } else { none },
+  }
+
+  if control.work_left > @horizon - @now {
+    control.work_left -= @horizon - @now
+    @now = @horizon
+    return turn
+  }
+
+  @now += control.work_left
+  turn.finish = @now
+  if @now > control.release + control.deadline {
+    turn.late_job = control.job
+    @missed[control.task].add(control.job)
+  }
+
+  control.job += 1
+  control.release += control.period
+  control.work_left = control.run
+  if control.release > @now { @ready.remove(rank) }
+  turn
 }
 
 // Among equal priorities, the job that was released first wins, and then the task listed first. So
@@ -134,4 +146,19 @@ inline fn Kernel.most_urgent(self) -> Size? {
   }
 
   best
+}
+
+// Returns, for each task, the numbers of the jobs that finished late or are overdue.
+pub fn Kernel.missed_jobs(self) -> List<BitSet> {
+  var missed = copy @missed
+  for control in @controls {
+    var job = control.job, due = control.release + control.deadline
+    while due <= @now {
+      missed[control.task].add(job)
+      job += 1
+      due += control.period
+    }
+  }
+
+  missed
 }

@@ -2,9 +2,24 @@ import ./plain
 import ./samples
 import ./task_file
 
+type Event =
+  | start(task: Size, time: Micros)
+  | finish(task: Size, time: Micros)
+  | miss(task: Size, job: Size)
+
+// A job that finishes late misses then, and one that's overdue misses when the run ends.
 fn events_of(tasks: [Task], end: Micros) -> List<Event> {
-  var events = List<Event>()
-  run(tasks, end, event => events.push(event))
+  var kernel = Kernel(tasks, end), events = List<Event>()
+  while kernel.next_turn() is some(turn) {
+    if turn.start is some(time) { events.push(:start(turn.task, time)) }
+    if turn.finish is some(time) { events.push(:finish(turn.task, time)) }
+    if turn.late_job is some(job) { events.push(:miss(turn.task, job)) }
+  }
+
+  for task, jobs in kernel.missed_jobs() {
+    for job in jobs.iter() { events.push_unique(:miss(task, job)) }
+  }
+
   events
 }
 

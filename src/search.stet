@@ -60,7 +60,7 @@ fn try_swap(comparison: Comparison, troubled: [Size], swap: Swap, edit best: [Ca
   }
 
   rerun = Version { set, outcome }
-  if advice.stops_a_chain(base, rerun) { return }
+  if advice.adds_a_miss(base, rerun) or advice.stops_a_chain(base, rerun) { return }
 
   chains_harmed = count_harmed(comparison, rerun)
   for chain in troubled {

@@ -1,6 +1,6 @@
 // Runs a task set on the kernel, and turns each start and finish into the chains' reads and writes.
 import bitset { BitSet }
-import ./kernel
+import ./kernel { Kernel }
 import ./micros { Micros }
 import ./task_set { TaskSet }
 import ./tracker { Tracker }
@@ -21,26 +21,27 @@ pub fn run(set: TaskSet, end: Micros) -> Outcome {
   run_watched(set, end, (_, _) => {})
 }
 
-// Calls `on_miss` with the task and number of each job that's late. It can fail, to stop the run.
-pub fn run_watched<E>(set: TaskSet, end: Micros, on_miss: fn(Size, Size) fails E) -> Outcome {
+// Calls `on_late` with the task and number of each job that finishes late. It can fail, to stop the
+// run.
+pub fn run_watched<E>(set: TaskSet, end: Micros, on_late: fn(Size, Size) fails E) -> Outcome {
   roles = roles_in(set)
   var chains = set.chains.map(chain => Tracker.new(chain.tasks.size))
-  var missed = List.filled(set.tasks.size, BitSet.new())
-  kernel.run(set.tasks, end, event => match event {
-    :start(task, time) => for place in roles[task].reads {
-      chains[place.chain].read(place.stage, time)
+  var kernel = Kernel(set.tasks, end)
+  while kernel.next_turn() is some(turn) {
+    role = roles[turn.task]
+    if turn.start is some(time) {
+      for place in role.reads { chains[place.chain].read(place.stage, time) }
     }
-    :finish(task, time) => {
-      for place in roles[task].writes { chains[place.chain].write(place.stage, time) }
-      for place in roles[task].overwrites { chains[place.chain].overwrite(place.stage) }
-    }
-    :miss(task, job) => {
-      on_miss(task, job)
-      missed[task].add(job)
-    }
-  })
 
-  Outcome { end, chains, missed }
+    if turn.finish is some(time) {
+      for place in role.writes { chains[place.chain].write(place.stage, time) }
+      for place in role.overwrites { chains[place.chain].overwrite(place.stage) }
+    }
+
+    if turn.late_job is some(job) { on_late(turn.task, job) }
+  }
+
+  Outcome { end, chains, missed: kernel.missed_jobs() }
 }
 
 fn roles_in(set: TaskSet) -> List<Role> {

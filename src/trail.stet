@@ -2,7 +2,7 @@
 //
 // A value only carries its source times, so this replays the run and follows the one sample. It
 // doesn't use the tracker, and so it's a check on it too.
-import ./kernel
+import ./kernel { Kernel }
 import ./micros { Micros }
 import ./task_set { Chain, TaskSet }
 import ./tracker { Delay }
@@ -20,34 +20,39 @@ pub fn retrace(set: TaskSet, chain: Chain, age: Delay) -> List<Visit>? {
 
   // For each stage, the way that the sample came to the buffer after it, while it's there.
   var buffered: List<List<Visit>?> = List.filled(chain.tasks.size, none)
-  kernel.run(set.tasks, age.output, event => match event {
-    :start(task, time) if time >= age.sampled => for stage, owner in chain.tasks {
-      if owner != task { continue }
-      carriers[stage] = if stage > 0 {
-        buffered[stage - 1].map(earlier => Carrier { earlier, read_at: time })
-      } else if time == age.sampled {
-        Carrier { earlier: [], read_at: time }
-      } else {
-        none
-      }
-    }
-    :finish(task, time) if time > age.sampled => for stage, owner in chain.tasks {
-      is_written = if stage == last {
-        time == age.output
-      } else {
-        set.buffer_after(chain, stage) is some(buffer) and set.tasks[task].writes.has(buffer)
-      }
-
-      if is_written {
-        buffered[stage] = if owner == task {
-          carriers[stage].map(job => job.way_until(time))
+  var kernel = Kernel(set.tasks, age.output)
+  while kernel.next_turn() is some(turn) {
+    if turn.start is some(time) and time >= age.sampled {
+      for stage, owner in chain.tasks {
+        if owner != turn.task { continue }
+        carriers[stage] = if stage > 0 {
+          buffered[stage - 1].map(earlier => Carrier { earlier, read_at: time })
+        } else if time == age.sampled {
+          Carrier { earlier: [], read_at: time }
         } else {
           none
         }
       }
     }
-    else => {}
-  })
+
+    if turn.finish is some(time) and time > age.sampled {
+      for stage, owner in chain.tasks {
+        is_written = if stage == last {
+          time == age.output
+        } else {
+          set.buffer_after(chain, stage) is some(buffer) and set.tasks[turn.task].writes.has(buffer)
+        }
+
+        if is_written {
+          buffered[stage] = if owner == turn.task {
+            carriers[stage].map(job => job.way_until(time))
+          } else {
+            none
+          }
+        }
+      }
+    }
+  }
 
   buffered[last]
 }
