@@ -5,6 +5,7 @@
 import bitset { BitSet }
 import ./micros { Micros, Span }
 import ./task_set { Task }
+import ./timers { Cadence, Timers }
 
 // A stretch of time in which one job has the processor. A task is named by its position in the list
 // that the kernel was given.
@@ -28,41 +29,26 @@ type Control {
   work_left: Int,
 }
 
-// Tasks with the same period and offset share a timer, and are released together.
-type Timer { period: Span, ranks: BitSet }
-
-data Alarm { time: Int, timer: Size }
-
 // A task's rank is its position in `controls`, where the most urgent comes first.
 pub type Kernel {
   controls: List<Control>,
   ready: BitSet,
-  timers: List<Timer>,
-  alarms: Heap<Alarm>,
+  timers: Timers,
   missed: List<BitSet>,  // For each task, the numbers of the jobs that have finished late.
   now: Micros = 0,
   horizon: Micros = 0,  // The next release, or the end if that's sooner.
   end: Micros,
 }
+  claim @now <= @horizon and @timers.horizon == @horizon
 
 // Sets up a run of the tasks from time 0 until `end`.
 pub fn Kernel.new(tasks: [Task], end: Micros) -> Kernel {
   var order = List.filled_by(tasks.size, task => task)
   order.sort_with((a, b) => tasks[a].priority > tasks[b].priority)
 
-  var kernel = Kernel {
-    controls: [],
-    ready: BitSet.new(),
-    timers: [],
-    alarms: Heap(),
-    missed: List.filled(tasks.size, BitSet.new()),
-    end,
-  }
-
-  var timer_positions = Map<(Int, Int), Size>()
-  for rank, position in order {
+  controls = order.map(position => {
     task = tasks[position]
-    kernel.controls.push(Control {
+    Control {
       task: position,
       period: task.period,
       run: task.run,
@@ -70,37 +56,24 @@ pub fn Kernel.new(tasks: [Task], end: Micros) -> Kernel {
       peers_end: order.partition_point(other => tasks[other].priority >= task.priority),
       release: task.offset,
       work_left: task.run,
-    })
-
-    timer = timer_positions.get_or_insert((task.period, task.offset), kernel.timers.size)
-    if timer == kernel.timers.size {
-      kernel.timers.push(Timer { period: task.period, ranks: BitSet.new() })
-      kernel.alarms.push(Alarm { time: task.offset, timer }, is_sooner)
     }
+  })
 
-    kernel.timers[timer].ranks.add(rank)
-  }
-
-  kernel
-}
-
-fn is_sooner(a: Alarm, b: Alarm) -> Bool { a.time < b.time }
-
-// Returns the time of the next release, or none if there are no tasks.
-fn Kernel.release_due_jobs(edit self) -> Int? {
-  loop {
-    alarm = copy try @alarms.peek()
-    if alarm.time > @now { return alarm.time }
-    timer = @timers[alarm.timer]
-    @ready.add_all(timer.ranks)
-    @alarms.replace_first(Alarm { ..alarm, time: alarm.time + timer.period }, is_sooner)
+  Kernel {
+    controls,
+    ready: BitSet.new(),
+    timers: Timers(order.map(position => cadence_of(tasks[position]))),
+    missed: List.filled(tasks.size, BitSet.new()),
+    end,
   }
 }
+
+fn cadence_of(task: Task) -> Cadence { Cadence { period: task.period, offset: task.offset } }
 
 // Runs the next job for as long as it can. Returns none when the run has ended.
 pub inline fn Kernel.next_turn(edit self) -> Turn? {
   while @now < @end {
-    if @now == @horizon { @horizon = min(@release_due_jobs() else @end, @end) }
+    if @now == @horizon { @horizon = @timers.release(@now, @end, edit @ready) }
     if @most_urgent() is some(rank) { return @dispatch(rank) }
     @now = @horizon
   }
