@@ -4,8 +4,9 @@
 // and not on how long they take.
 import bitset { BitSet }
 import ./micros { Micros, Span }
+import ./schedule { Progress, events, is_late, is_missed, is_most_urgent, progress, released_at }
 import ./task_set { Task }
-import ./timers { Cadence, Timers }
+import ./timers { Cadence, Timers, is_next_release, is_quiet, is_release }
 
 // A stretch of time in which one job has the processor. A task is named by its position in the list
 // that the kernel was given.
@@ -14,6 +15,11 @@ pub data Turn {
   start: Micros?,          // It's none if the job is resuming.
   finish: Micros? = none,  // It's none if the job has work left.
   late_job: Size? = none,  // The job's number, if it finished after its deadline.
+}
+
+pub spec fn Turn.events(self) -> [schedule.Event] {
+  starts: [schedule.Event] = if @start is some(time) { [:start(@task, time)] } else { [] }
+  if @finish is some(time) { starts + [:finish(@task, time)] } else { starts }
 }
 
 // A task's oldest unfinished job, which may not have been released yet. Later jobs wait behind it,
@@ -35,17 +41,51 @@ pub type Kernel {
   ready: BitSet,
   timers: Timers,
   missed: List<BitSet>,  // For each task, the numbers of the jobs that have finished late.
-  now: Micros = 0,
+  pub readonly now: Micros = 0,
   horizon: Micros = 0,  // The next release, or the end if that's sooner.
-  end: Micros,
+  pub readonly end: Micros,
+  pub readonly tasks: ProofOnly<List<Task>>,
+  order: ProofOnly<List<Size>>,  // The task at each rank.
 }
-  claim @now <= @horizon and @timers.horizon == @horizon
+  claim @now <= @horizon <= @end and @timers.horizon == @horizon
+  claim is_ranking(@order, @tasks)
+  claim @controls.size == @order.size and @timers.cadences.size == @order.size
+  claim every rank, control in @controls {
+    control.task == @order[rank]
+      and is_set_up(control, @order, @tasks)
+      and @timers.cadences[rank] == cadence_of(@tasks[control.task])
+  }
+
+  // Each task has got just as far as it does in the schedule.
+  claim every control in @controls { is_at(control, @tasks, @now) }
+
+  // The ready jobs are those that have been released, and the others wait for their timers.
+  claim every rank: Int {
+    if @ready.has(rank) { 0 <= rank < @controls.size }
+  }
+  claim every rank, control in @controls {
+    cadence = @timers.cadences[rank]
+    is_release(cadence, control.release)
+      and is_quiet(cadence, @now + 1, @horizon)
+      and if @ready.has(rank) {
+        control.release <= @now
+      } else {
+        is_next_release(cadence, @horizon, control.release)
+      }
+  }
+
+  claim @missed.size == @tasks.size
+  claim every control in @controls {
+    every job: Int {
+      @missed[control.task].has(job) == (job < control.job and is_late(@tasks, control.task, job))
+    }
+  }
 
 // Sets up a run of the tasks from time 0 until `end`.
 pub fn Kernel.new(tasks: [Task], end: Micros) -> Kernel {
-  var order = List.filled_by(tasks.size, task => task)
-  order.sort_with((a, b) => tasks[a].priority > tasks[b].priority)
+  claim result.tasks == tasks and result.now == 0 and result.end == end
 
+  order = ranking(tasks)
   controls = order.map(position => {
     task = tasks[position]
     Control {
@@ -59,30 +99,90 @@ pub fn Kernel.new(tasks: [Task], end: Micros) -> Kernel {
     }
   })
 
+  prove every task in tasks { is_next_release(cadence_of(task), 0, task.offset) } by {
+    timers.first_release(cadence_of(task))
+  }
+
   Kernel {
     controls,
     ready: BitSet.new(),
     timers: Timers(order.map(position => cadence_of(tasks[position]))),
     missed: List.filled(tasks.size, BitSet.new()),
     end,
+    tasks: proof_only(tasks),
+    order: proof_only(order),
   }
+}
+
+fn ranking(tasks: [Task]) -> List<Size> {
+  claim is_ranking(result, tasks)
+
+  var order: List<Size> = List.filled_by(tasks.size, task => task)
+  order.sort_with((a, b) => tasks[a].priority > tasks[b].priority)
+  order
 }
 
 fn cadence_of(task: Task) -> Cadence { Cadence { period: task.period, offset: task.offset } }
 
 // Runs the next job for as long as it can. Returns none when the run has ended.
 pub inline fn Kernel.next_turn(edit self) -> Turn? {
+  claim @tasks == old @tasks and @end == old @end
+
+  // The turns have exactly the schedule's starts and finishes, in order, and go on until the end.
+  claim if result is some(turn) {
+    events(@tasks, @now) == events(@tasks, old @now) + turn.events()
+  } else {
+    events(@tasks, @now) == events(@tasks, old @now) and @now == @end
+  }
+
+  claim if result is some(turn) and turn.late_job is some(job) {
+    is_missed(@tasks, @end, turn.task, job)
+  }
+
   while @now < @end {
-    if @now == @horizon { @horizon = @timers.release(@now, @end, edit @ready) }
+    invariant @tasks == old @tasks and @end == old @end
+    invariant events(@tasks, @now) == events(@tasks, old @now)
+
+    if @now == @horizon { @release() }
     if @most_urgent() is some(rank) { return @dispatch(rank) }
-    @now = @horizon
+    @idle()
   }
 
   none
 }
 
+inline fn Kernel.release(edit self) {
+  proved require @now == @horizon < @end
+  claim @now < @horizon
+  claim @tasks == old @tasks and @end == old @end and @now == old @now
+
+  @horizon = @timers.release(@now, @end, edit @ready)
+}
+
+inline fn Kernel.idle(edit self) {
+  proved require every rank: Int { not @ready.has(rank) }
+  claim @tasks == old @tasks and @end == old @end
+  claim events(@tasks, @now) == events(@tasks, old @now)
+
+  proof schedule.idle_until(@tasks, @now, @horizon)
+  @now = @horizon
+}
+
 // Runs a job until it finishes, or until the horizon, when another may preempt it.
 inline fn Kernel.dispatch(edit self, rank: Size) -> Turn {
+  proved require @now < @horizon and @ready.has(rank)
+  proved require is_most_urgent(@tasks, progress(@tasks, @now), @now, @order[rank])
+  claim @tasks == old @tasks and @end == old @end
+  claim events(@tasks, @now) == events(@tasks, old @now) + result.events()
+  claim if result.late_job is some(job) { is_missed(@tasks, @end, result.task, job) }
+
+  spec was = @controls[rank]
+  spec until = min(@now + was.work_left, @horizon)
+  proof schedule.runs_until(@tasks, was.task, @now, until)
+  proof timers.following_release(@timers.cadences[rank], was.release)
+  proof if @now + 1 < until { schedule.runs_until(@tasks, was.task, @now, until - 1) }
+  proof schedule.late_by(@tasks, was.task, was.job, until - 1)
+  proof schedule.late_by(@tasks, was.task, was.job, until)
   edit control = @controls[rank]
   var turn = Turn {
     task: control.task,
@@ -112,10 +212,31 @@ inline fn Kernel.dispatch(edit self, rank: Size) -> Turn {
 // Among equal priorities, the job that was released first wins, and then the task listed first. So
 // a job is never preempted by one of its own priority.
 inline fn Kernel.most_urgent(self) -> Size? {
+  proved require @now < @horizon
+  claim if result is some(rank) {
+    @ready.has(rank) and is_most_urgent(@tasks, progress(@tasks, @now), @now, @order[rank])
+  } else {
+    every rank: Int { not @ready.has(rank) }
+  }
+
   first = try @ready.first_from(0)
   var best = first
   for peer in first + 1..@controls[first].peers_end {
+    invariant first <= best < peer and @ready.has(best) and best < @controls[first].peers_end
+    invariant every other in first..peer {
+      if @ready.has(other) {
+        @controls[other].release > @controls[best].release
+          or (@controls[other].release == @controls[best].release and other >= best)
+      }
+    }
+
     if @ready.has(peer) and @controls[peer].release < @controls[best].release { best = peer }
+  }
+
+  prove every rank, task in @order {
+    schedule.gives_way(@tasks, progress(@tasks, @now), @now, task, @order[best])
+  } by {
+    cases @ready.has(rank), rank < @controls[first].peers_end
   }
 
   best
@@ -123,15 +244,92 @@ inline fn Kernel.most_urgent(self) -> Size? {
 
 // Returns, for each task, the numbers of the jobs that finished late or are overdue.
 pub fn Kernel.missed_jobs(self) -> List<BitSet> {
+  proved require @now == @end
+  claim result.size == @tasks.size
+  claim every task, jobs in result {
+    every job: Int { jobs.has(job) == is_missed(@tasks, @end, task, job) }
+  }
+
   var missed = copy @missed
-  for control in @controls {
-    var job = control.job, due = control.release + control.deadline
-    while due <= @now {
-      missed[control.task].add(job)
-      job += 1
-      due += control.period
+  for rank, control in @controls {
+    invariant missed.size == @missed.size
+    invariant every other, task in @order {
+      every job: Int {
+        missed[task].has(job)
+          == if other < rank { is_missed(@tasks, @end, task, job) } else { @missed[task].has(job) }
+      }
     }
+
+    add_overdue(edit missed[control.task], control, @end, @tasks)
   }
 
   missed
+}
+
+fn add_overdue(edit missed: BitSet, control: Control, end: Micros, tasks: ProofOnly<List<Task>>) {
+  proved require is_at(control, tasks, end)
+  proved require control.period == tasks[control.task].period
+    and control.deadline == tasks[control.task].deadline
+  proved require every job: Int {
+    missed.has(job) == (job < control.job and is_late(tasks, control.task, job))
+  }
+
+  claim every job: Int { missed.has(job) == is_missed(tasks, end, control.task, job) }
+
+  prove every job: Int {
+    is_missed(tasks, end, control.task, job)
+      == if job < control.job {
+        is_late(tasks, control.task, job)
+      } else {
+        schedule.due_at(tasks[control.task], job) <= end
+      }
+  } by {
+    schedule.late_by(tasks, control.task, job, end)
+  }
+
+  var job = control.job, due = control.release + control.deadline
+  while due <= end {
+    invariant job >= control.job and due == schedule.due_at(tasks[control.task], job)
+    invariant every other: Int {
+      missed.has(other) == (other < job and is_missed(tasks, end, control.task, other))
+    }
+
+    missed.add(job)
+    job += 1
+    due += control.period
+  }
+}
+
+// It has every task once, by falling priority and then in the order that they're listed.
+spec fn is_ranking(order: [Size], tasks: [Task]) -> Bool {
+  order.size == tasks.size
+    and (every task in order { task < tasks.size })
+    and (every task in 0..tasks.size {
+      any listed in order { listed == task }
+    })
+    and every rank, task in order {
+      every earlier in 0..rank {
+        tasks[order[earlier]].priority > tasks[task].priority
+          or (tasks[order[earlier]].priority == tasks[task].priority and order[earlier] < task)
+      }
+    }
+}
+
+spec fn is_set_up(control: Control, order: [Size], tasks: [Task]) -> Bool {
+  task = tasks.get(control.task) else return false
+  control.period == task.period
+    and control.run == task.run
+    and control.deadline == task.deadline
+    and control.peers_end <= order.size
+    and every rank, other in order {
+      other < tasks.size and (rank < control.peers_end) == (tasks[other].priority >= task.priority)
+    }
+}
+
+spec fn is_at(control: Control, tasks: [Task], time: Int) -> Bool {
+  task = tasks.get(control.task) else return false
+  progress(tasks, time)[control.task]
+      == Progress { job: control.job, done: task.run - control.work_left }
+    and 1 <= control.work_left <= task.run
+    and control.release == released_at(task, control.job)
 }
