@@ -1,5 +1,6 @@
 // One version of the software: its periodic tasks, and the chains to follow through them.
 import ./micros { Micros, Span }
+import ./wiring
 
 // Job n of a task is released at offset + n * period, and is due one deadline after that.
 pub data Task {
@@ -22,6 +23,8 @@ pub data TaskSet { tasks: List<Task>, chains: List<Chain> }
 // Returns the buffer that carries a chain's samples from the task at `stage` to the next task. It's
 // none at the last stage, or if the two tasks share no buffer.
 pub fn TaskSet.buffer_after(self, chain: Chain, stage: Size) -> Str? {
+  claim result == wiring.link(self, chain, stage)
+
   reader = @tasks[try chain.tasks.get(stage + 1)]
   writer = @tasks[chain.tasks[stage]]
   try reader.reads.first_where(buffer => writer.writes.has(buffer))
