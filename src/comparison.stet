@@ -1,16 +1,45 @@
 // Runs the old and the new task set for the same length of time, and pairs up their chains by name.
+import ./history
 import ./latency { Latency, Verdict }
 import ./micros { Micros }
+import ./schedule
 import ./simulation { Outcome }
 import ./task_set { TaskSet }
+import ./wiring
 import ./workload
 
-pub data Version { set: TaskSet, outcome: Outcome }
+// A task set with its own run. Only this module can put the two together.
+pub type Version { pub readonly set: TaskSet, pub readonly outcome: Outcome }
+  claim @outcome.is_run_of(@set)
 
 pub data Comparison { before: Version, after: Version }
 
 pub fn Version.new(take set: TaskSet, end: Micros) -> Version {
+  claim result.set == set and result.outcome.end == end
+
   Version { outcome: simulation.run(set, end), set }
+}
+
+// `on_late` can stop the run, as in `simulation.run_watched`.
+pub fn Version.watched<E>(
+  take set: TaskSet,
+  end: Micros,
+  on_late: fn(Size, Size) fails E,
+) -> Version {
+  Version { outcome: simulation.run_watched(set, end, on_late), set }
+}
+
+// The sample's time and the output's time, for each of a chain's outputs. It goes by the schedule
+// alone, and not by what the run recorded.
+pub spec fn Version.outputs(self, chain: Size) -> [(Micros, Micros)] {
+  path = @set.chains.get(chain) else return []
+  history.outputs(wiring.accesses(@set, path, @outcome.end), path.tasks.size - 1)
+}
+
+pub spec fn Version.misses_a_deadline(self) -> Bool {
+  any task in 0..@set.tasks.size {
+    any job: Int { schedule.is_missed(@set.tasks, @outcome.end, task, job) }
+  }
 }
 
 pub fn Version.find_chain(self, name: Str) -> Size? {
@@ -18,10 +47,15 @@ pub fn Version.find_chain(self, name: Str) -> Size? {
 }
 
 pub fn Version.latency(self, chain: Size) -> Latency {
+  claim (result is :silent) == @outputs(chain).is_empty()
+
   latency.measure(@outcome.chains[chain], @outcome.end)
 }
 
 pub fn Comparison.new(take old_set: TaskSet, take new_set: TaskSet, end: Micros) -> Comparison {
+  claim result.before.set == old_set and result.after.set == new_set
+  claim result.before.outcome.end == end and result.after.outcome.end == end
+
   Comparison { before: Version(old_set, end), after: Version(new_set, end) }
 }
 
@@ -35,10 +69,27 @@ pub fn Comparison.old_latency(self, chain: Size) -> Latency? {
 }
 
 pub fn Comparison.verdict(self, chain: Size) -> Verdict {
+  claim (result is :silent) == @after.outputs(chain).is_empty()
+
+  // A chain is judged against the old set's chain of the same name, wherever that's listed.
+  claim match @before.set.chains.find_where(other => other.name == @after.set.chains[chain].name) {
+    some(earlier) => result == latency.judge(@before.latency(earlier), @after.latency(chain))
+    none => result == latency.judge(none, @after.latency(chain))
+  }
+
   latency.judge(@old_latency(chain), @after.latency(chain))
 }
 
 pub fn Comparison.troubled_chains(self) -> List<Size> {
+  claim every chain in result { chain < @after.set.chains.size }
+  claim every chain in 0..@after.set.chains.size {
+    result.has(chain) == @verdict(chain).is_troubled
+  }
+
+  claim every chain in 0..@after.set.chains.size {
+    if @after.outputs(chain).is_empty() { result.has(chain) }
+  }
+
   var troubled = List<Size>()
   for chain in 0..@after.set.chains.size {
     if @verdict(chain).is_troubled { troubled.push(chain) }
@@ -49,6 +100,12 @@ pub fn Comparison.troubled_chains(self) -> List<Size> {
 
 // Returns true if the new set has a troubled chain, or can't meet its deadlines.
 pub fn Comparison.has_trouble(self) -> Bool {
+  claim result
+    == ((any chain in 0..@after.set.chains.size { @verdict(chain).is_troubled })
+      or @after.misses_a_deadline()
+      or workload.is_overloaded(@after.set))
+  claim if any chain in 0..@after.set.chains.size { @after.outputs(chain).is_empty() } { result }
+
   not @troubled_chains().is_empty()
     or @after.outcome.missed.any(jobs => not jobs.is_empty())
     or workload.is_overloaded(@after.set)

@@ -65,6 +65,21 @@ fn compare(options: Options) -> Comparison {
 }
 
 fn main() -> u8 {
+  // Unless the report was lost, the exit code says whether there's trouble.
+  claim every compare(_) returned comparison {
+    result == if io.with_stdout failed _ { 3 } else if comparison.has_trouble() { 1 } else { 0 }
+  }
+
+  // A chain with no output never lets an update pass.
+  claim every compare(_) returned comparison {
+    every chain in 0..comparison.after.set.chains.size {
+      if comparison.after.outputs(chain).is_empty() { result != 0 }
+    }
+  }
+
+  // Apart from --help, nothing passes without being compared.
+  claim if result == 0 { compare returned _ or cli.read<Options> failed _ }
+
   options = cli.read<Options>("how-old") catch e { return cli.report(e) }
   comparison = compare(options) catch e {
     return io.report(2, "how-old: {system.unquoted_line(e.message)}")

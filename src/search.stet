@@ -3,7 +3,6 @@ import parallel
 import ./advice { Advice, Swap }
 import ./comparison { Comparison, Version }
 import ./latency
-import ./simulation
 
 // Candidates are compared field by field, and the least is best.
 data Candidate {
@@ -52,14 +51,12 @@ fn try_swap(comparison: Comparison, troubled: [Size], swap: Swap, edit best: [Ca
   if distance == 0 { return }
 
   // Most swaps that are far apart make a job late at once, so their reruns are short.
-  set = swap.apply(base.set)
-  outcome = simulation.run_watched(set, base.outcome.end, (task, job) => {
+  rerun = Version.watched(swap.apply(base.set), base.outcome.end, (task, job) => {
     if not base.outcome.missed[task].has(job) { fail NewMiss {} }
   }) catch _ {
     return
   }
 
-  rerun = Version { set, outcome }
   if advice.adds_a_miss(base, rerun) or advice.stops_a_chain(base, rerun) { return }
 
   chains_harmed = count_harmed(comparison, rerun)
