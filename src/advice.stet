@@ -2,6 +2,7 @@
 // search can propose anything without being trusted.
 import ./comparison { Version }
 import ./latency { Latency }
+import ./schedule { is_missed }
 import ./simulation
 import ./task_set { Task, TaskSet }
 
@@ -51,11 +52,24 @@ pub fn approve(base: Version, chain: Size, swap: Swap) -> Advice? {
     }
   }
 
+  // The same goes for the two schedules themselves.
+  claim if result is some(advice) { keeps_deadlines(base, advice.rerun) }
+
   // No chain that flowed is brought to a stop.
   claim if result is some(advice) {
     every other in 0..base.set.chains.size {
       if base.latency(other) is :flowing(_, _) { advice.rerun.latency(other) is :flowing(_, _) }
     }
+  }
+
+  // There's no other reason to refuse a swap.
+  claim if Version(swap.apply(base.set), base.outcome.end) returns tried {
+    (result is not none)
+      == (is_shorter(base.latency(chain), tried.latency(chain))
+        and keeps_deadlines(base, tried)
+        and every other in 0..base.set.chains.size {
+          keeps_going(base.latency(other), tried.latency(other))
+        })
   }
 
   rerun = Version(swap.apply(base.set), base.outcome.end)
@@ -75,8 +89,30 @@ spec fn is_shorter(before: Latency, after: Latency) -> Bool {
   }
 }
 
+spec fn keeps_deadlines(base: Version, rerun: Version) -> Bool {
+  every task in 0..rerun.set.tasks.size {
+    every job: Int {
+      if is_missed(rerun.set.tasks, rerun.outcome.end, task, job) {
+        is_missed(base.set.tasks, base.outcome.end, task, job)
+      }
+    }
+  }
+}
+
+// A chain that flowed still does, and one that had stalled waits no longer.
+spec fn keeps_going(before: Latency, after: Latency) -> Bool {
+  match before {
+    :flowing(_, _) => after is :flowing(_, _)
+    :stalled(old_wait) =>
+      after is :flowing(_, _) or (after is :stalled(waited) and waited <= old_wait)
+    :silent => true
+  }
+}
+
 // Counting misses wouldn't do, since a swap can rescue two jobs and make a third one late.
 pub fn adds_a_miss(base: Version, rerun: Version) -> Bool {
+  claim result == not keeps_deadlines(base, rerun)
+
   for task, jobs in rerun.outcome.missed {
     if not base.outcome.missed[task].has_all(jobs) { return true }
   }
@@ -86,6 +122,10 @@ pub fn adds_a_miss(base: Version, rerun: Version) -> Bool {
 
 // If a buffer has several writers, a swap can cut off a chain without missing any deadline.
 pub fn stops_a_chain(base: Version, rerun: Version) -> Bool {
+  claim result == any chain in 0..base.set.chains.size {
+    not keeps_going(base.latency(chain), rerun.latency(chain))
+  }
+
   for chain in 0..base.set.chains.size {
     after = rerun.latency(chain)
     if after is not :flowing(_, _) and latency.is_worsened(base.latency(chain), after) {

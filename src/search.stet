@@ -21,6 +21,13 @@ data NewMiss {}
 // Returns an item for each chain of the new set. It's none if the chain isn't troubled, or if no
 // swap can be approved for it.
 pub fn best_swaps(comparison: Comparison) -> List<Advice?> {
+  // Each swap was approved for the chain that it's listed under, against the new set.
+  claim every chain, found in result {
+    if found is some(best) {
+      identical(advice.approve(comparison.after, chain, best.swap), found)
+    }
+  }
+
   troubled = comparison.troubled_chains()
   task_count = comparison.after.set.tasks.size
   nothing: List<Candidate?> = List.filled(comparison.after.set.chains.size, none)
