@@ -51,6 +51,11 @@ pub spec fn superseded_at(all_outputs: [(Micros, Micros)], sample: Int) -> Micro
   if latest.0 > sample { latest.1 } else { none }
 }
 
+// How long a sample's reaction took, or had taken when the run ended.
+pub spec fn waited(all_outputs: [(Micros, Micros)], sample: Int, end: Int) -> Int {
+  (superseded_at(all_outputs, sample) else end) - sample
+}
+
 // The newest of the samples that have come out.
 pub spec fn newest_sample(all_outputs: [(Micros, Micros)]) -> Micros? {
   claim (result is none) == all_outputs.is_empty()

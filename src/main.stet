@@ -77,6 +77,12 @@ fn main() -> u8 {
     }
   }
 
+  // What's printed is the report on that same comparison.
+  claim before report.text(shown, _, _) { last compare returned made and identical(made, shown) }
+  claim not compare returned _
+    or result == 3
+    or any report.text returned text { io.printed() == text }
+
   // Apart from --help, nothing passes without being compared.
   claim if result == 0 { compare returned _ or cli.read<Options> failed _ }
 

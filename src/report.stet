@@ -2,6 +2,7 @@
 import unicode
 import ./advice { Advice }
 import ./comparison { Comparison, Version }
+import ./history { superseded_at }
 import ./latency { Verdict }
 import ./micros { format }
 import ./tracker { Delay }
@@ -13,12 +14,25 @@ type Side { label: Text, version: read Version, chain: Size }
 
 // `swaps` has an item for each chain of the new set, or is none if no swaps were tried.
 pub fn text(comparison: Comparison, swaps: List<Advice?>?, with_trails: Bool) -> Text {
+  // Every chain with no output is flagged by name.
+  claim every chain in 0..comparison.after.set.chains.size {
+    flags_if_silent(result, comparison, chain)
+  }
+
   var sections: List<Text> = [heading(comparison)]
   for position in 0..comparison.after.set.chains.size {
+    invariant sections.size == position + 1
+    invariant every done in 0..position { flags_if_silent(sections[done + 1], comparison, done) }
+
     sections.push(chain_section(comparison, position, swaps, with_trails))
   }
 
   for position, chain in comparison.before.set.chains {
+    invariant sections.size > comparison.after.set.chains.size
+    invariant every done in 0..comparison.after.set.chains.size {
+      flags_if_silent(sections[done + 1], comparison, done)
+    }
+
     if comparison.after.find_chain(chain.name) is none {
       side = Side { label: "old", version: comparison.before, chain: position }
       sections.push("chain {chain.name}: only in the old set\n{details([side], with_trails)}")
@@ -27,7 +41,30 @@ pub fn text(comparison: Comparison, swaps: List<Advice?>?, with_trails: Bool) ->
 
   names = comparison.troubled_chains().map(chain => comparison.after.set.chains[chain].name)
   sections.push("Troubled chains: {if names.is_empty() { "none" } else { names.join(", ") }}\n")
+  prove every done in 0..comparison.after.set.chains.size {
+    flags_if_silent(sections.join("\n"), comparison, done)
+  } by {
+    join_keeps(sections, done + 1, flag(comparison, done))
+  }
+
   sections.join("\n")
+}
+
+spec fn flags_if_silent(shown: [u8], comparison: Comparison, chain: Size) -> Bool {
+  require chain < comparison.after.set.chains.size
+
+  not comparison.after.outputs(chain).is_empty() or shown.contains(flag(comparison, chain))
+}
+
+spec fn flag(comparison: Comparison, chain: Size) -> [u8] {
+  require chain < comparison.after.set.chains.size
+
+  "chain {comparison.after.set.chains[chain].name}: NO OUTPUT\n"
+}
+
+proof fn join_keeps(sections: [Text], at: Int, part: [u8]) {
+  require 0 <= at < sections.size
+  claim if sections[at].contains(part) { sections.join("\n").contains(part) }
 }
 
 fn chain_section(
@@ -36,6 +73,8 @@ fn chain_section(
   swaps: List<Advice?>?,
   with_trails: Bool,
 ) -> Text {
+  claim flags_if_silent(result, comparison, chain)
+
   var sides = List<Side>()
   if comparison.old_position(chain) is some(earlier) {
     sides.push(Side { label: "old", version: comparison.before, chain: earlier })
@@ -142,10 +181,35 @@ fn Side.task_names(self) -> List<Text> {
 }
 
 fn Side.row(self) -> List<Text> {
+  spec outputs = @version.outputs(@chain)
+  claim result.size == 5 and result[0] == @label
+  claim if outputs.is_empty() { result[1] == "-" and result[2] == "-" and result[3] == "-" }
+
+  // Each age is that of a real output, and no output was younger than the best or older than the
+  // worst.
+  claim outputs.is_empty() or any best in outputs {
+    result[1] == format(best.1 - best.0)
+      and every times in outputs { times.1 - times.0 >= best.1 - best.0 }
+  }
+
+  claim outputs.is_empty() or any worst in outputs {
+    result[2] == format(worst.1 - worst.0)
+      and every times in outputs { times.1 - times.0 <= worst.1 - worst.0 }
+  }
+
+  // The reaction is a real sample's, and none took longer. It says "over" if it hadn't finished.
+  claim outputs.is_empty() or any worst in outputs {
+    end = @version.outcome.end
+    wait = history.waited(outputs, worst.0, end)
+    (every times in outputs { history.waited(outputs, times.0, end) <= wait })
+      and result[3]
+        == if superseded_at(outputs, worst.0) is none { over(wait) } else { format(wait) }
+  }
+
   tracker = @version.outcome.chains[@chain]
   reaction: Text = match @version.latency(@chain) {
     :silent => "-"
-    :stalled(waited) => "over {format(waited)}"
+    :stalled(wait) => over(wait)
     :flowing(_, worst) => format(worst)
   }
 
@@ -159,6 +223,8 @@ fn Side.row(self) -> List<Text> {
     "{lost} of {tracker.stages[0].sent.count}",
   ]
 }
+
+fn over(time: Int) -> Text { "over {format(time)}" }
 
 // Says where samples were lost, and why a chain doesn't flow.
 fn Side.remarks(self) -> List<Text> {
