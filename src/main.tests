@@ -243,6 +243,60 @@ test "the report and the exit code agree with the plain model" (seed: u64, updat
   })
 }
 
+test "every trail is the one that the plain model finds" (seed: u64, update: u64) with scenarios {
+  old_run = Run(samples.random_set(seed), 100)
+  new_run = Run(samples.random_update(old_run.set, update), 100)
+  with_tool(() => {
+    result =
+      run_on(samples.file_text(old_run.set), samples.file_text(new_run.set), "--for 100us --trace")
+    expect plain_report.trails_in(result.stdout) == plain_report.trails(old_run, new_run)
+  })
+}
+
+test "the cause of a silence names the right tasks, further down a chain too" with scenarios {
+  longer =
+    "{pair.replace("reads=x", "reads=x writes=y")} -> d\ntask d period=10ms run=1ms priority=0"
+  (rest, reason) = each(
+    ("", "d reads no buffer that b writes"),
+    (" reads=y\ntask w period=10ms run=1ms priority=1 writes=y", "d never read a sample from b"),
+  )
+  with_tool(() => expect_line(run_on(pair, longer + rest), 1, "  new: no output, since {reason}"))
+}
+
+test "a run is short if the schedule takes too long to repeat for any run" with scenarios {
+  var text = "chain c: t1000003"
+  for period in [1000003, 1000033, 1000037, 1000039] {
+    text.add("\ntask t{period} period={period}us run=1us priority=1")
+  }
+
+  with_tool(() => { expect run_on(text, text).stdout.contains("may not cover") })
+}
+
+test "the longest times and the farthest priorities give exact answers" with scenarios {
+  text = """
+    task a period=1e8s run=2e7s priority=HIGH deadline=1e9s writes=x
+    task b period=1e8s run=3e7s priority=LOW deadline=1e9s reads=x
+    task last period=1e9s run=1e9s priority=0 offset=1e9s
+    chain c: a -> b
+    """
+  (high, low) = ("{Int.max_value()}", "{Int.min_value()}")
+  with_tool(() => {
+    result = run_on(
+      text.replace("HIGH", high).replace("LOW", low),
+      text.replace("HIGH", low).replace("LOW", high),
+      "--for 1e9s",
+    )
+    expect plain_report.findings_in(result.stdout) == [
+      "chain c: SLOWER",
+      "old 50000000000ms 50000000000ms 150000000000ms 0 of 10",
+      "new 100000000000ms 100000000000ms 200000000000ms 0 of 10",
+      "swap 50000000000ms 50000000000ms 150000000000ms 0 of 10",
+      "Swap the priorities of a ({low}) and b ({high}). The rerun adds no missed deadline.",
+      "Troubled chains: c",
+    ]
+  })
+}
+
 fn refusal(message: Str) -> CommandResult {
   CommandResult { exit_code: 2, stderr: "how-old: {message}\n" }
 }

@@ -1,8 +1,9 @@
 // What the report should say, by the plain model. Columns have a single space between them.
 import ./latency { Latency }
 import ./micros { format }
-import ./plain
+import ./plain { Job }
 import ./plain_rules { Run }
+import ./task_set { Task }
 
 // Returns a report's titles, rows, swaps and last line, in the form that `findings` gives them.
 pub fn findings_in(report: Str) -> List<Text> {
@@ -35,6 +36,76 @@ pub fn findings(old_run: Run, new_run: Run) -> List<Text> {
   }
 
   lines + ["Troubled chains: {if troubled.is_empty() { "none" } else { troubled.join(", ") }}"]
+}
+
+// Returns the lines that --trace adds to a report, in the form that `trails` gives them.
+pub fn trails_in(report: Str) -> List<Text> {
+  report.lines()
+    .map(line => line.words().list().join(" "))
+    .filter(line => line.contains(" age is ") or (not line.is_empty() and line[0].is_digit()))
+}
+
+pub fn trails(old_run: Run, new_run: Run) -> List<Text> {
+  var lines = List<Text>()
+  for position, chain in new_run.set.chains {
+    for other, old_chain in old_run.set.chains {
+      if old_chain.name == chain.name { lines += trails_of("old", old_run, other) }
+    }
+
+    lines += trails_of("new", new_run, position)
+    if plain_rules.best_swap(old_run, new_run, position) is some((first, second)) {
+      lines += trails_of("swap", new_run.with_swap(first, second), position)
+    }
+  }
+
+  for position, chain in old_run.set.chains {
+    if new_run.set.chains.all(other => other.name != chain.name) {
+      lines += trails_of("old", old_run, position)
+    }
+  }
+
+  lines
+}
+
+fn trails_of(label: Str, run: Run, position: Size) -> List<Text> {
+  tasks = run.set.tasks
+  chain = run.set.chains[position]
+  jobs = plain.schedule(tasks, run.end)
+  outputs = plain.outputs(tasks, jobs, chain)
+  best = outputs.min_by(times => times.1 - times.0) else return []
+  worst = outputs.min_by(times => times.0 - times.1) else return []
+  var ages: List<(Str, (Int, Int))> = [("best", best), ("worst", worst)], lines = List<Text>()
+  if best == worst { ages = [("best and worst", best)] }
+  for (kind, (sampled, output)) in ages {
+    sum = "{format(output)} - {format(sampled)} = {format(output - sampled)}"
+    lines.push("{label}: {kind} age is {sum}")
+    last = jobs.first_where(job => job.finish == output) else panic("no job ended then")
+    path =
+      plain.ancestry(tasks, jobs, chain, chain.tasks.size - 1, last) else panic("it has a sample")
+    for stage, job in path {
+      (some(start), some(finish)) = (job.start, job.finish) else panic("the job has run")
+      reads: Text = if stage == 0 {
+        "takes a sample"
+      } else {
+        "reads {buffer(tasks, path[stage - 1], job)}"
+      }
+
+      writes: Text = if path.get(stage + 1) is some(next) {
+        "writes {buffer(tasks, job, next)}"
+      } else {
+        "gives the output"
+      }
+
+      lines.push("{format(start)} {tasks[job.task].name} {reads}")
+      lines.push("{format(finish)} {tasks[job.task].name} {writes}")
+    }
+  }
+
+  lines
+}
+
+fn buffer(tasks: [Task], writer: Job, reader: Job) -> Text {
+  tasks[reader.task].reads.filter(name => tasks[writer.task].writes.has(name))[0]
 }
 
 fn title(before: Latency?, after: Latency) -> Str {
