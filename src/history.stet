@@ -72,6 +72,7 @@ pub spec fn came_out(all_outputs: [(Micros, Micros)], sample: Int) -> Bool {
   any times in all_outputs { times.0 == sample }
 }
 
+// A sample's reaction has ended exactly if a newer one has come out.
 pub proof fn only_the_newest_waits(all_outputs: [(Micros, Micros)], sample: Int) {
   about superseded_at(all_outputs, sample)
   claim (superseded_at(all_outputs, sample) is not none)

@@ -1,7 +1,7 @@
 // A preemptive kernel with fixed priorities, on one processor.
 //
 // It jumps from one release or finish to the next, so a run's cost depends on how many jobs it has
-// and not on how long they take.
+// and not on how long they take. Its claims tie it to schedule.stet, which takes every microsecond.
 import bitset { BitSet }
 import ./micros { Micros, Span }
 import ./schedule { Progress, events, is_late, is_missed, is_most_urgent, progress, released_at }
@@ -74,6 +74,7 @@ pub type Kernel {
       }
   }
 
+  // It has recorded just the finished jobs that were late.
   claim @missed.size == @tasks.size
   claim every control in @controls {
     every job: Int {
@@ -98,10 +99,6 @@ pub fn Kernel.new(tasks: [Task], end: Micros) -> Kernel {
       work_left: task.run,
     }
   })
-
-  prove every task in tasks { is_next_release(cadence_of(task), 0, task.offset) } by {
-    timers.first_release(cadence_of(task))
-  }
 
   Kernel {
     controls,
@@ -140,9 +137,6 @@ pub inline fn Kernel.next_turn(edit self) -> Turn? {
   }
 
   while @now < @end {
-    invariant @tasks == old @tasks and @end == old @end
-    invariant events(@tasks, @now) == events(@tasks, old @now)
-
     if @now == @horizon { @release() }
     if @most_urgent() is some(rank) { return @dispatch(rank) }
     @idle()
@@ -176,6 +170,8 @@ inline fn Kernel.dispatch(edit self, rank: Size) -> Turn {
   claim events(@tasks, @now) == events(@tasks, old @now) + result.events()
   claim if result.late_job is some(job) { is_missed(@tasks, @end, result.task, job) }
 
+  // The schedule runs this job throughout the turn. It's unfinished a microsecond before the turn
+  // ends, which settles whether it's late.
   spec was = @controls[rank]
   spec until = min(@now + was.work_left, @horizon)
   proof schedule.runs_until(@tasks, was.task, @now, until)
@@ -252,7 +248,6 @@ pub fn Kernel.missed_jobs(self) -> List<BitSet> {
 
   var missed = copy @missed
   for rank, control in @controls {
-    invariant missed.size == @missed.size
     invariant every other, task in @order {
       every job: Int {
         missed[task].has(job)

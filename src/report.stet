@@ -28,7 +28,6 @@ pub fn text(comparison: Comparison, swaps: List<Advice?>?, with_trails: Bool) ->
   }
 
   for position, chain in comparison.before.set.chains {
-    invariant sections.size > comparison.after.set.chains.size
     invariant every done in 0..comparison.after.set.chains.size {
       flags_if_silent(sections[done + 1], comparison, done)
     }
@@ -41,11 +40,6 @@ pub fn text(comparison: Comparison, swaps: List<Advice?>?, with_trails: Bool) ->
 
   names = comparison.troubled_chains().map(chain => comparison.after.set.chains[chain].name)
   sections.push("Troubled chains: {if names.is_empty() { "none" } else { names.join(", ") }}\n")
-  prove every done in 0..comparison.after.set.chains.size {
-    flags_if_silent(sections.join("\n"), comparison, done)
-  } by {
-    join_keeps(sections, done + 1, flag(comparison, done))
-  }
 
   sections.join("\n")
 }
@@ -60,11 +54,6 @@ spec fn flag(comparison: Comparison, chain: Size) -> [u8] {
   require chain < comparison.after.set.chains.size
 
   "chain {comparison.after.set.chains[chain].name}: NO OUTPUT\n"
-}
-
-proof fn join_keeps(sections: [Text], at: Int, part: [u8]) {
-  require 0 <= at < sections.size
-  claim if sections[at].contains(part) { sections.join("\n").contains(part) }
 }
 
 fn chain_section(

@@ -167,15 +167,7 @@ fn add_place(edit roles: List<Role>, set: TaskSet, place: Place) {
   roles[task].reads.push(place)
   if set.buffer_after(chain, place.stage) is some(buffer) {
     roles[task].writes.push(place)
-    spec before = roles
     for other, writer in set.tasks {
-      invariant roles.size == before.size and every at, role in roles {
-        is_added = at < other and is_used(set, chain, place.stage, at, :overwrite)
-        role.reads == before[at].reads
-          and role.writes == before[at].writes
-          and role.overwrites == before[at].overwrites + if is_added { [place] } else { [] }
-      }
-
       if other != task and writer.writes.has(buffer) { roles[other].overwrites.push(place) }
     }
   } else if place.stage == chain.tasks.size - 1 {

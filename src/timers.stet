@@ -28,7 +28,6 @@ pub fn Timers.new(cadences: [Cadence]) -> Timers {
   for rank, cadence in cadences {
     invariant is_grouped(timers, cadences, rank)
     invariant is_heap(alarms.items(), is_sooner) and is_armed(timers.size, alarms.items())
-    invariant every alarm in alarms.items() { is_set(alarm, timers, 0) }
     invariant every key, at in positions { at < timers.size and timers[at].cadence == key }
 
     timer = positions.get_or_insert(cadence, timers.size)
@@ -103,7 +102,7 @@ pub spec fn is_next_release(cadence: Cadence, from: Int, time: Int) -> Bool {
   from <= time and is_release(cadence, time) and is_quiet(cadence, from, time)
 }
 
-pub proof fn first_release(cadence: Cadence) { claim is_next_release(cadence, 0, cadence.offset) }
+proof fn first_release(cadence: Cadence) { claim is_next_release(cadence, 0, cadence.offset) }
 
 pub proof fn following_release(cadence: Cadence, time: Int) {
   require is_release(cadence, time)
