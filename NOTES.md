@@ -13,6 +13,8 @@
 4. A swap is recommended only if its rerun shortens the chain.
 5. A recommended swap never makes a job miss a deadline that it met before.
 6. The processor always runs the most urgent job that's ready. A job reads when it first runs, and publishes when it finishes.
+7. The worst reaction that I'm shown is a real sample's, and no sample that got through waited longer.
+8. A swap that shortens the chain is refused only if it makes a job late, stops another chain, or makes a stalled one wait longer.
 
 ## Other rules
 - Among equal priorities, the job that was released first runs first, and then the task that's listed first. They don't preempt each other.
@@ -22,10 +24,12 @@
 - Between two tasks, a chain goes through the first buffer in the reader's `reads` that the writer writes. If there's none, the chain has no output.
 - A buffer may have several writers. A value from a task that isn't the chain's own replaces the sample, and carries none.
 - A result that came from no sample, as at start-up, isn't an output. Reactions count from the first sample that got through.
+- A chain has stalled as soon as its wait equals its longest finished reaction, since that wait can only end later.
 - A sample that's published several times is lost at most once, and only if none of its copies was read. One that's still in its buffer when the run ends isn't lost.
 - A chain may have a single task, or visit a task twice. One that names an unknown task is an error, and so is a file with no chains.
 - A chain that's only in the old set is shown, and isn't trouble. One that's only in the new set is trouble only if it has no output or stalls.
 - Both sets run for the longer of their default lengths: twice the latest offset, plus three cycles, plus the largest sum of a chain's periods and deadlines. A cycle is the periods' least common multiple, but at most 10 s or the longest period, whichever is more. The report says when a run may not cover the whole schedule.
+- Each task's share of the load is rounded down to a trillionth, so a set that's over 100% by less than a trillionth for each task may not be called overloaded.
 - A swap may be of any two tasks, on the chain or not. Each recommendation is for the new set as given, and two of them may not work together.
-- The best swap is the one that leaves the fewest other chains both slower and troubled. Ties go to the shortest reaction, then the shortest age, then the closest priorities. The report names each flowing chain that it slows.
+- The best swap is the one that leaves the fewest other chains both slower and troubled. Ties go to the shortest reaction, then the shortest age, then the closest priorities, then the tasks that are listed first. The report names each flowing chain that it slows.
 - A swap that stops another chain, or makes a stalled one wait longer, is never recommended. For a stalled chain, a swap has to give a worst reaction that's no longer than the wait that was seen.
