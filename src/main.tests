@@ -163,6 +163,17 @@ test "a chain that stops partway is flagged as stalled" with scenarios {
   })
 }
 
+test "a slower chain is flagged, even if the old set's run ended during a stall" with scenarios {
+  // The log holds up the old chain from 990ms. The new one's worst reaction is 20ms.
+  logging = "{pair}\ntask log period=1s run=8ms priority=9 offset=990ms"
+  (length, old_wait) = each(("998ms", "18ms"), ("1002ms", "22ms"))
+  with_tool(() => {
+    result = run_on(logging, backward, "--for {length}")
+    expect_line(result, 1, "chain c: SLOWER")
+    expect result.stdout.contains("5ms       over {old_wait}")
+  })
+}
+
 test "a missed deadline or an overload is trouble, though the chains are fine" with scenarios {
   with_tool(() => {
     late = run_on(pair, pair.replace("reads=x", "reads=x deadline=4ms"), "--for 70ms")
