@@ -95,6 +95,19 @@ pub fn Comparison.verdict(self, chain: Size) -> Verdict {
     none => result == latency.judge(none, @after.latency(chain))
   }
 
+  // If the old chain had any output, a flowing one is troubled exactly when it has an age or a
+  // reaction that's longer than all of the old run's.
+  claim if @old_position(chain) is some(earlier)
+      and @after.latency(chain) is :flowing(age, reaction) {
+    outputs = @before.outputs(earlier)
+    is_older = every times in outputs { times.1 - times.0 < age }
+    is_later = every times in outputs {
+      history.waited(outputs, times.0, @before.outcome.end) < reaction
+    }
+
+    result.is_troubled == (not outputs.is_empty() and (is_older or is_later))
+  }
+
   latency.judge(@old_latency(chain), @after.latency(chain))
 }
 
