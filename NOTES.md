@@ -1,7 +1,7 @@
 # Notes
 
 ## Open questions about the spec
-- **What is a "troubled" chain?** Taken to be one that, in the new task set, never produces output, stalls, or has a longer worst age or worst reaction than in the old set, by any amount.
+- **What is a "troubled" chain?** Taken to be one that, in the new task set, never produces output, stalls, or has a longer worst age or worst reaction than in the old set, by any amount. If the old chain stalled, the figures in its row still count, so an update that revives a dead chain is SLOWER if its worst age is longer than any that the dead one had. Otherwise it's "recovered", as is a chain that had no output.
 - **What does it mean for a swap to "shorten" a chain?** Taken to mean that its worst age or its worst reaction gets shorter, and neither gets longer. Making a silent or stalled chain flow counts too.
 - **What is an "introduced" miss, if the new set already misses deadlines?** Taken job by job: no job that met its deadline may miss it in the rerun, even if fewer jobs miss in all.
 - **How many processors, and do run times vary?** One processor, and each task has one fixed run time.

@@ -83,7 +83,7 @@ spec fn is_shorter(before: Latency, after: Latency) -> Bool {
   match (before, after) {
     (:flowing(old_age, old_reaction), :flowing(age, reaction)) =>
       (age < old_age and reaction <= old_reaction) or (age <= old_age and reaction < old_reaction)
-    (:stalled(waited), :flowing(_, reaction)) => reaction <= waited
+    (:stalled(_, waited), :flowing(_, reaction)) => reaction <= waited
     (:silent, :flowing(_, _)) => true
     else => false
   }
@@ -103,8 +103,8 @@ spec fn keeps_deadlines(base: Version, rerun: Version) -> Bool {
 spec fn keeps_going(before: Latency, after: Latency) -> Bool {
   match before {
     :flowing(_, _) => after is :flowing(_, _)
-    :stalled(old_wait) =>
-      after is :flowing(_, _) or (after is :stalled(waited) and waited <= old_wait)
+    :stalled(_, old_wait) =>
+      after is :flowing(_, _) or (after is :stalled(_, waited) and waited <= old_wait)
     :silent => true
   }
 }

@@ -51,18 +51,18 @@ pub fn Version.latency(self, chain: Size) -> Latency {
   claim (result is :silent) == outputs.is_empty()
 
   // Verdicts and swaps go by the greatest age and the longest wait that the schedule has.
-  claim if result is :flowing(age, _) {
+  claim if result is :flowing(age, _) | :stalled(age, _) {
     (any times in outputs { times.1 - times.0 == age })
       and every times in outputs { times.1 - times.0 <= age }
   }
 
-  claim if result is :flowing(_, longest) | :stalled(longest) {
+  claim if result is :flowing(_, longest) | :stalled(_, longest) {
     (any times in outputs { history.waited(outputs, times.0, @outcome.end) == longest })
       and every times in outputs { history.waited(outputs, times.0, @outcome.end) <= longest }
   }
 
   // It has stalled exactly if no sample waited longer than the one that's still waiting.
-  claim (result is :stalled(_))
+  claim (result is :stalled(_, _))
     == (history.newest_sample(outputs) is some(newest) and every times in outputs {
       history.waited(outputs, times.0, @outcome.end) <= @outcome.end - newest
     })

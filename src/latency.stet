@@ -6,13 +6,13 @@ import ./tracker { Tracker }
 pub type Latency =
   | silent  // No sample ever reached the output.
   // The run ended in the middle of the longest reaction, so all that's known is that it takes more
-  // than this. Going by the reactions that did finish would make a starved chain look fast.
-  | stalled(waited: Micros)
+  // than `waited`. Going by the reactions that did finish would make a starved chain look fast.
+  | stalled(age: Micros, waited: Micros)
   | flowing(age: Micros, reaction: Micros)  // These are the worst of each.
 
 pub fn measure(chain: Tracker, end: Micros) -> Latency {
   claim (result is :silent) == (chain.worst_age is none)
-  claim if result is :flowing(age, _) {
+  claim if result is :flowing(age, _) | :stalled(age, _) {
     chain.worst_age is some(worst) and age == worst.output - worst.sampled
   }
 
@@ -27,7 +27,7 @@ pub fn measure(chain: Tracker, end: Micros) -> Latency {
     }
 
     if is_longest {
-      result is :stalled(waited) and waited == end - newest
+      result is :stalled(_, waited) and waited == end - newest
     } else {
       result is :flowing(_, _)
     }
@@ -46,7 +46,7 @@ pub fn measure(chain: Tracker, end: Micros) -> Latency {
   if chain.worst_reaction is some(reaction) and waited < reaction.length() {
     :flowing(age.length(), reaction.length())
   } else {
-    :stalled(waited)
+    :stalled(age.length(), waited)
   }
 }
 
@@ -55,7 +55,7 @@ pub fn is_shortened(before: Latency, after: Latency) -> Bool {
   :flowing(age, reaction) = after else return false
   match before {
     :silent => true
-    :stalled(waited) => reaction <= waited
+    :stalled(_, waited) => reaction <= waited
     :flowing(old_age, old_reaction) =>
       age <= old_age and reaction <= old_reaction and after != before
   }
@@ -64,9 +64,9 @@ pub fn is_shortened(before: Latency, after: Latency) -> Bool {
 // Returns true if the chain is known to have got slower in some way.
 pub fn is_worsened(before: Latency, after: Latency) -> Bool {
   match (before, after) {
-    (:silent, _) | (:stalled(_), :flowing(_, _)) => false
-    (_, :silent) | (:flowing(_, _), :stalled(_)) => true
-    (:stalled(old_wait), :stalled(waited)) => waited > old_wait
+    (:silent, _) | (:stalled(_, _), :flowing(_, _)) => false
+    (_, :silent) | (:flowing(_, _), :stalled(_, _)) => true
+    (:stalled(_, old_wait), :stalled(_, waited)) => waited > old_wait
     (:flowing(old_age, old_reaction), :flowing(age, reaction)) =>
       age > old_age or reaction > old_reaction
   }
@@ -86,18 +86,25 @@ pub table Verdict | is_troubled: Bool {
 pub fn judge(before: Latency?, after: Latency) -> Verdict {
   // Whatever it was like before, a chain that never produces output is flagged.
   claim (result is :silent) == (after is :silent)
-  claim if after is :silent | :stalled(_) { result.is_troubled }
+  claim if after is :silent | :stalled(_, _) { result.is_troubled }
 
   // No slowdown goes unflagged.
-  claim if before is some(:flowing(old_age, old_reaction)) and after is :flowing(age, reaction) {
+  claim if before is some(:flowing(old_age, old_reaction) | :stalled(old_age, old_reaction))
+      and after is :flowing(age, reaction) {
     result.is_troubled == (age > old_age or reaction > old_reaction)
   }
 
   match (before, after) {
     (_, :silent) => :silent
-    (_, :stalled(_)) => :stalled
+    (_, :stalled(_, _)) => :stalled
     (none, _) => :added
-    (some(:silent | :stalled(_)), _) => :recovered
+    (some(:silent), _) => :recovered
+    (some(:stalled(old_age, waited)), :flowing(age, reaction)) => if age > old_age
+        or reaction > waited {
+      :slower
+    } else {
+      :recovered
+    }
     (some(earlier), _) if earlier == after => :unchanged
     (some(earlier), _) => if is_worsened(earlier, after) { :slower } else { :faster }
   }

@@ -19,20 +19,20 @@ test "a healthy chain flows wherever the run ends, once it has reacted" {
 
 test "a run that's too short to see an output or a reaction doesn't make one up" {
   expect latency_of(flowing_set, 4) == :silent
-  expect latency_of(flowing_set, 14) == :stalled(14)
+  expect latency_of(flowing_set, 14) == :stalled(5, 14)
 }
 
 test "a chain that's starved from the start is silent, and one that's starved later has stalled" {
   hog = "\ntask hog period=10us run=10us priority=9"
   expect latency_of(flowing_set + hog, 100) == :silent
-  expect latency_of(flowing_set + hog + " offset=30us", 100) == :stalled(80)
+  expect latency_of(flowing_set + hog + " offset=30us", 100) == :stalled(5, 80)
 }
 
 test "a chain has stalled as soon as its wait can only end in a longer reaction than any before" {
   // The last sample to get through is taken at 20us, and every reaction until then takes 15us.
   starved = "{flowing_set}\ntask hog period=10us run=10us priority=9 offset=30us"
   expect latency_of(starved, 34) == :flowing(5, 15)
-  expect latency_of(starved, 35) == :stalled(15)
+  expect latency_of(starved, 35) == :stalled(5, 15)
 }
 
 test "it agrees with the plain rules, wherever the run ends" (seed: u64, end: u8) {
@@ -47,33 +47,35 @@ test is_shortened {
   :flowing(5, 15), :flowing(5, 15) => false
   :flowing(5, 15), :flowing(1, 16) => false
   :flowing(5, 15), :flowing(6, 7)  => false
-  :flowing(5, 15), :stalled(1)     => false
+  :flowing(5, 15), :stalled(5, 1)  => false
   :flowing(5, 15), :silent         => false
-  :stalled(15), :flowing(5, 15)    => true
-  :stalled(15), :flowing(5, 16)    => false
-  :stalled(15), :stalled(1)        => false
+  :stalled(5, 15), :flowing(5, 15) => true
+  :stalled(5, 15), :flowing(5, 16) => false
+  :stalled(5, 15), :stalled(5, 1)  => false
   :silent, :flowing(5, 15)         => true
-  :silent, :stalled(1)             => false
+  :silent, :stalled(5, 1)          => false
 }
 
 test is_worsened {
   :flowing(5, 15), :flowing(5, 15) => false
   :flowing(5, 15), :flowing(1, 16) => true
-  :flowing(5, 15), :stalled(1)     => true
+  :flowing(5, 15), :stalled(5, 1)  => true
   :flowing(5, 15), :silent         => true
-  :stalled(15), :stalled(15)       => false
-  :stalled(15), :stalled(16)       => true
-  :stalled(15), :silent            => true
-  :stalled(15), :flowing(5, 16)    => false
+  :stalled(5, 15), :stalled(5, 15) => false
+  :stalled(5, 15), :stalled(5, 16) => true
+  :stalled(5, 15), :silent         => true
+  :stalled(5, 15), :flowing(5, 16) => false
   :silent, :silent                 => false
 }
 
 test judge {
   :silent, :silent                 => :silent
-  none, :stalled(9)                => :stalled
+  none, :stalled(5, 9)             => :stalled
   none, :flowing(5, 15)            => :added
   :silent, :flowing(5, 15)         => :recovered
-  :stalled(9), :flowing(5, 15)     => :recovered
+  :stalled(5, 15), :flowing(5, 15) => :recovered
+  :stalled(5, 14), :flowing(5, 15) => :slower
+  :stalled(4, 99), :flowing(5, 15) => :slower
   :flowing(5, 15), :flowing(5, 15) => :unchanged
   :flowing(5, 15), :flowing(4, 15) => :faster
   :flowing(5, 15), :flowing(4, 16) => :slower

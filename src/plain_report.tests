@@ -1,5 +1,4 @@
 // What the report should say, by the plain model. Columns have a single space between them.
-import ./latency { Latency }
 import ./micros { format }
 import ./plain { Job }
 import ./plain_rules { Run }
@@ -16,8 +15,7 @@ pub fn findings_in(report: Str) -> List<Text> {
 pub fn findings(old_run: Run, new_run: Run) -> List<Text> {
   var lines = List<Text>(), troubled = List<Text>()
   for position, chain in new_run.set.chains {
-    before = plain_rules.earlier(old_run, new_run, position)
-    lines.push("chain {chain.name}: {title(before, new_run.latencies[position])}")
+    lines.push("chain {chain.name}: {title(old_run, new_run, position)}")
     for other, old_chain in old_run.set.chains {
       if old_chain.name == chain.name { lines.push(row("old", old_run, other)) }
     }
@@ -108,10 +106,12 @@ fn buffer(tasks: [Task], writer: Job, reader: Job) -> Text {
   tasks[reader.task].reads.filter(name => tasks[writer.task].writes.has(name))[0]
 }
 
-fn title(before: Latency?, after: Latency) -> Str {
+fn title(old_run: Run, new_run: Run, chain: Size) -> Str {
+  before = plain_rules.earlier(old_run, new_run, chain)
+  after = new_run.latencies[chain]
   if after is :silent { return "NO OUTPUT" }
-  if after is :stalled(_) { return "STALLED" }
-  if plain_rules.is_slower(before, after) { return "SLOWER" }
+  if after is :stalled(_, _) { return "STALLED" }
+  if plain_rules.is_troubled(old_run, new_run, chain) { return "SLOWER" }
   if before is none { return "only in the new set" }
   if before is not some(:flowing(_, _)) { return "recovered" }
   if before == after { "same worst case" } else { "faster" }
@@ -125,7 +125,7 @@ fn row(label: Str, run: Run, position: Size) -> Text {
   worst = ages.max().map(age => format(age)) else "-"
   reaction: Text = match run.latencies[position] {
     :silent => "-"
-    :stalled(waited) => "over {format(waited)}"
+    :stalled(_, waited) => "over {format(waited)}"
     :flowing(_, longest) => format(longest)
   }
 

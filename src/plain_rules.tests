@@ -23,7 +23,7 @@ fn latency_from(outputs: [(Int, Int)], end: Int) -> Latency {
   finished = plain.reactions(outputs).map(times => times.1 - times.0).max() else 0
 
   // The newest sample's reaction can't finish until a microsecond after the end.
-  if end + 1 - newest > finished { :stalled(end - newest) } else { :flowing(age, finished) }
+  if end + 1 - newest > finished { :stalled(age, end - newest) } else { :flowing(age, finished) }
 }
 
 // Returns how the old set ran the chain that has the same name as this one of the new set.
@@ -41,7 +41,14 @@ pub fn is_slower(before: Latency?, after: Latency) -> Bool {
 
 pub fn is_troubled(old_run: Run, new_run: Run, chain: Size) -> Bool {
   after = new_run.latencies[chain]
-  after is not :flowing(_, _) or is_slower(earlier(old_run, new_run, chain), after)
+  before = earlier(old_run, new_run, chain)
+
+  // An old chain that stalled is judged by the figures in its row, like any other.
+  if before is some(:stalled(age, waited)) and is_slower(:flowing(age, waited), after) {
+    return true
+  }
+
+  after is not :flowing(_, _) or is_slower(before, after)
 }
 
 pub fn Run.with_swap(self, first: Size, second: Size) -> Run {
@@ -54,15 +61,15 @@ pub fn may_recommend(base: Run, rerun: Run, chain: Size) -> Bool {
   before = base.latencies[chain]
   after = rerun.latencies[chain]
   :flowing(_, reaction) = after else return false
-  if before is :stalled(waited) and reaction > waited { return false }
+  if before is :stalled(_, waited) and reaction > waited { return false }
   if before is :flowing(_, _) and (is_slower(before, after) or not is_slower(after, before)) {
     return false
   }
 
   for other, latency in base.latencies {
     match (latency, rerun.latencies[other]) {
-      (:flowing(_, _), :silent | :stalled(_)) | (:stalled(_), :silent) => return false
-      (:stalled(old_wait), :stalled(waited)) if waited > old_wait => return false
+      (:flowing(_, _), :silent | :stalled(_, _)) | (:stalled(_, _), :silent) => return false
+      (:stalled(_, old_wait), :stalled(_, waited)) if waited > old_wait => return false
       else => {}
     }
   }

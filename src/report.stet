@@ -198,7 +198,7 @@ fn Side.row(self) -> List<Text> {
   tracker = @version.outcome.chains[@chain]
   reaction: Text = match @version.latency(@chain) {
     :silent => "-"
-    :stalled(wait) => over(wait)
+    :stalled(_, wait) => over(wait)
     :flowing(_, worst) => format(worst)
   }
 
@@ -232,7 +232,7 @@ fn Side.remarks(self) -> List<Text> {
 
   match @version.latency(@chain) {
     :silent => remarks.push("no output, since {@blockage()}")
-    :stalled(waited) => {
+    :stalled(_, waited) => {
       sampled = format(@version.outcome.end - waited)
       remarks.push("no sample newer than the one at {sampled} had come out when the run ended")
     }

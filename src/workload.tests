@@ -44,7 +44,8 @@ test "if a full run meets its deadlines, a longer one shows nothing new" (seed: 
   expect longer.missed.all(jobs => jobs.is_empty())
   for position, chain in full.chains {
     expected = match latency.measure(chain, end) {
-      :stalled(waited) => latency.Latency.stalled(waited + 4 * end)  // It never flows again.
+      // It never flows again.
+      :stalled(age, waited) => latency.Latency.stalled(age, waited + 4 * end)
       else => latency.measure(chain, end)
     }
 
@@ -63,5 +64,5 @@ test "a chain that another writer cuts off for good has stalled, even after a sl
     chain c: a -> b
     """)
   end = full_length(set) else panic("the periods are small")
-  expect latency.measure(simulation.run(set, end).chains[0], end) is :stalled(_)
+  expect latency.measure(simulation.run(set, end).chains[0], end) is :stalled(_, _)
 }
