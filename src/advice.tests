@@ -60,6 +60,23 @@ test "a swap that cuts off another chain isn't approved" {
   expect approve_first_two("{text}\nchain other: a -> d") is none
 }
 
+test "a swap that makes a stalled chain wait longer isn't approved, even if it then flows" {
+  set = task_file.parse("""
+    task a   period=10us run=2us priority=1 reads=y
+    task b   period=10us run=3us priority=2 writes=y
+    task log period=1ms  run=6us priority=9 offset=53us
+    chain c: a
+    chain other: b -> a
+    """)
+
+  // The log holds up the other chain's sample from 40us. The swap makes its every reaction 20us.
+  swap = Swap { first: 0, second: 1 }
+  expect Version(set, 59).latency(1) == :stalled(5, 19)
+  expect Version(swap.apply(set), 59).latency(1) == :flowing(10, 20)
+  expect approve(Version(set, 59), 0, swap) is none
+  expect approve(Version(set, 60), 0, swap) is not none
+}
+
 test "it approves just the swaps that the plain rules allow" (seed: u64, end: u8) {
   set = samples.random_set(seed)
   base = Version(set, end)
