@@ -1,6 +1,7 @@
 // Decides whether a priority swap may be recommended. Only this module can make an Advice, so a
 // search can propose anything without being trusted.
 import ./comparison { Version }
+import ./history
 import ./latency { Latency }
 import ./schedule { is_missed }
 import ./simulation
@@ -59,6 +60,18 @@ pub fn approve(base: Version, chain: Size, swap: Swap) -> Advice? {
   claim if result is some(advice) {
     every other in 0..base.set.chains.size {
       if base.latency(other) is :flowing(_, _) { advice.rerun.latency(other) is :flowing(_, _) }
+    }
+  }
+
+  // No sample of a chain that had stalled waits longer than the stall did.
+  claim if result is some(advice) {
+    every other in 0..base.set.chains.size {
+      if base.latency(other) is :stalled(_, old_wait) {
+        outputs = advice.rerun.outputs(other)
+        not outputs.is_empty() and every times in outputs {
+          history.waited(outputs, times.0, advice.rerun.outcome.end) <= old_wait
+        }
+      }
     }
   }
 
