@@ -32,4 +32,4 @@
 - Each task's share of the load is rounded down to a trillionth, so a set that's over 100% by less than a trillionth for each task may not be called overloaded.
 - A swap may be of any two tasks, on the chain or not. Each recommendation is for the new set as given, and two of them may not work together.
 - The best swap is the one that leaves the fewest other chains both slower and troubled. Ties go to the shortest reaction, then the shortest age, then the closest priorities, then the tasks that are listed first. The report names each flowing chain that it slows.
-- A swap that stops another chain, or makes a stalled one wait longer, is never recommended. For a stalled chain, a swap has to give a worst reaction that's no longer than the wait that was seen.
+- A swap that stops another chain, or makes a stalled one wait longer, is never recommended, even if that wait then ends. For a stalled chain, a swap has to give a worst reaction that's no longer than the wait that was seen.

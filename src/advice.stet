@@ -117,7 +117,7 @@ spec fn keeps_going(before: Latency, after: Latency) -> Bool {
   match before {
     :flowing(_, _) => after is :flowing(_, _)
     :stalled(_, old_wait) =>
-      after is :flowing(_, _) or (after is :stalled(_, waited) and waited <= old_wait)
+      after is :flowing(_, waited) | :stalled(_, waited) and waited <= old_wait
     :silent => true
   }
 }
@@ -140,10 +140,12 @@ pub fn stops_a_chain(base: Version, rerun: Version) -> Bool {
   }
 
   for chain in 0..base.set.chains.size {
+    before = base.latency(chain)
     after = rerun.latency(chain)
-    if after is not :flowing(_, _) and latency.is_worsened(base.latency(chain), after) {
-      return true
-    }
+
+    // A chain that flows throughout may be slowed, and the report then names it.
+    if before is :flowing(_, _) and after is :flowing(_, _) { continue }
+    if latency.is_worsened(before, after) { return true }
   }
 
   false

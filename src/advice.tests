@@ -63,7 +63,7 @@ test "a swap that cuts off another chain isn't approved" {
 test "a swap that makes a stalled chain wait longer isn't approved, even if it then flows" {
   set = task_file.parse("""
     task a   period=10us run=2us priority=1 reads=y
-    task b   period=10us run=3us priority=2 writes=y
+    task b   period=10us run=3us priority=2 writes=y deadline=20us
     task log period=1ms  run=6us priority=9 offset=53us
     chain c: a
     chain other: b -> a

@@ -61,12 +61,12 @@ pub fn is_shortened(before: Latency, after: Latency) -> Bool {
   }
 }
 
-// Returns true if the chain is known to have got slower in some way.
+// Returns true if the chain got slower in some way. One that had stalled goes by its wait alone.
 pub fn is_worsened(before: Latency, after: Latency) -> Bool {
   match (before, after) {
-    (:silent, _) | (:stalled(_, _), :flowing(_, _)) => false
+    (:silent, _) => false
     (_, :silent) | (:flowing(_, _), :stalled(_, _)) => true
-    (:stalled(_, old_wait), :stalled(_, waited)) => waited > old_wait
+    (:stalled(_, old_wait), :stalled(_, waited) | :flowing(_, waited)) => waited > old_wait
     (:flowing(old_age, old_reaction), :flowing(age, reaction)) =>
       age > old_age or reaction > old_reaction
   }

@@ -64,7 +64,8 @@ test is_worsened {
   :stalled(5, 15), :stalled(5, 15) => false
   :stalled(5, 15), :stalled(5, 16) => true
   :stalled(5, 15), :silent         => true
-  :stalled(5, 15), :flowing(5, 16) => false
+  :stalled(5, 15), :flowing(5, 15) => false
+  :stalled(5, 15), :flowing(5, 16) => true
   :silent, :silent                 => false
 }
 

@@ -69,7 +69,8 @@ pub fn may_recommend(base: Run, rerun: Run, chain: Size) -> Bool {
   for other, latency in base.latencies {
     match (latency, rerun.latencies[other]) {
       (:flowing(_, _), :silent | :stalled(_, _)) | (:stalled(_, _), :silent) => return false
-      (:stalled(_, old_wait), :stalled(_, waited)) if waited > old_wait => return false
+      (:stalled(_, old_wait), :stalled(_, waited) | :flowing(_, waited)) if waited > old_wait =>
+        return false
       else => {}
     }
   }
