@@ -219,6 +219,34 @@ test "a run is short if it's short for either set" with scenarios {
   })
 }
 
+test "no run is long enough for an overloaded set" with scenarios {
+  overloaded = "{pair}\ntask h period=10ms run=6ms priority=0 deadline=1s"
+  (old_text, new_text) = each((pair[..], overloaded[..]), (overloaded[..], pair[..]))
+  options = each("", "--for 100s")
+  with_tool(() => {
+    expect run_on(old_text, new_text, options).stdout.contains("may not cover")
+  })
+}
+
+test "a run is short if late jobs may still be carrying a sample" with scenarios {
+  // The hog leaves room for each task to catch up just once a cycle, the last of them first.
+  text = """
+    task hog period=100ms run=95ms  priority=9
+    task a   period=10ms  run=100us priority=1 writes=w
+    task b   period=10ms  run=100us priority=2 reads=w writes=x
+    task d   period=10ms  run=100us priority=3 reads=x writes=y
+    task e   period=10ms  run=100us priority=4 reads=y writes=z
+    task f   period=10ms  run=100us priority=5 reads=z
+    chain c: a -> b -> d -> e -> f
+    """
+  with_tool(() => {
+    short = run_on(text, text).stdout
+    expect short.contains("chain c: NO OUTPUT") and short.contains("may not cover")
+    long = run_on(text, text, "--for 1s").stdout
+    expect long.contains("chain c: same worst case") and not long.contains("may not cover")
+  })
+}
+
 test "a row has both ages, and adds up what was lost in every buffer" with scenarios {
   text = """
     task a period=10ms run=1ms priority=3 writes=x
