@@ -34,6 +34,38 @@ pub fn random_set(seed: u64) -> TaskSet {
   TaskSet { tasks, chains }
 }
 
+// Makes a set whose load is close to 100%, in which a hog keeps a long chain's tasks far behind
+// their deadlines. They then catch up in the worst order, with readers before writers.
+pub fn crowded_set(seed: u64) -> TaskSet {
+  var rng = random.new(seed)
+  count = 4 + rng.below(4)
+  var tasks = List.filled_by(count, position => Task {
+    name: "t{position}",
+    period: [8, 12][rng.below(2)],
+    run: 1,
+    priority: position,
+    offset: rng.below(2),
+    deadline: 1 + rng.below(3),
+    reads: List.filled_by(count, other => "b{other}"),
+    writes: ["b{position}"],
+  })
+
+  spare = 24 - tasks.sum(task => 24 / task.period)
+  tasks.push(Task {
+    name: "hog",
+    period: 24,
+    run: spare - 1 + rng.below(3),
+    priority: 9,
+    offset: 0,
+    deadline: 24,
+    reads: [],
+    writes: [],
+  })
+
+  chain = Chain { name: "c", tasks: List.filled_by(1 + rng.below(16), stage => stage % count) }
+  TaskSet { tasks, chains: [chain] }
+}
+
 // Changes a set as an update might. Priorities move, a run time may change, and the chains may be
 // listed in another order or renamed.
 pub fn random_update(set: TaskSet, seed: u64) -> TaskSet {
