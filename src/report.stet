@@ -124,7 +124,12 @@ fn heading(comparison: Comparison) -> Text {
 }
 
 fn is_full_run(version: Version) -> Bool {
-  workload.full_length(version.set) is some(length) and length <= version.outcome.end
+  var late_tasks = List<Size>()
+  for task, jobs in version.outcome.missed {
+    if not jobs.is_empty() { late_tasks.push(task) }
+  }
+
+  workload.full_length(version.set, late_tasks) is some(length) and length <= version.outcome.end
 }
 
 fn deadlines(version: Version) -> Text {

@@ -17,22 +17,30 @@ pub fn is_overloaded(set: TaskSet) -> Bool { load(set) > full_load }
 
 pub fn load_percent(set: TaskSet) -> F64 { 100.0 * F64(load(set)) / F64(full_load) }
 
-// Returns a length of run that shows every age and reaction that the set will ever have, if it
-// meets its deadlines. It's none if that's longer than any run can be.
-pub fn full_length(set: TaskSet) -> Span? { length_for(set, try hyperperiod(set)) }
+// Returns a length of run that shows every age and reaction that the set will ever have, if only
+// `late_tasks` miss deadlines. It's none if that's longer than any run can be, or if the set is
+// overloaded, since its backlog then grows for ever.
+pub fn full_length(set: TaskSet, late_tasks: [Size] = []) -> Span? {
+  if is_overloaded(set) { return none }
+  length_for(set, try hyperperiod(set), late_tasks)
+}
 
 pub fn default_length(set: TaskSet) -> Span? {
   limit = max(longest_default_cycle, set.tasks.map(task => task.period).max() else 1)
-  length_for(set, min(hyperperiod(set) else limit, limit))
+  length_for(set, min(hyperperiod(set) else limit, limit), [])
 }
 
 // Once every task has begun, the schedule settles within one cycle. The second has every kind of
 // sample, and the third has the next one to get through. That then needs time to cross its chain.
 // The offset counts twice, so that a chain that stops for good outwaits any pause before it.
-fn length_for(set: TaskSet, cycle: Span) -> Span? {
+fn length_for(set: TaskSet, cycle: Span, late_tasks: [Size]) -> Span? {
   last_offset = set.tasks.map(task => task.offset).max() else 0
   crossings = set.chains.map(chain => {
-    chain.tasks.sum(task => i128(set.tasks[task].period + set.tasks[task].deadline))
+    chain.tasks.sum(task => {
+      // Without an overload, even a late job finishes within a cycle of its release.
+      response = if late_tasks.has(task) { cycle } else { set.tasks[task].deadline }
+      i128(set.tasks[task].period + response)
+    })
   })
 
   Span.of(try Int.of(2 * last_offset + 3 * cycle + (crossings.max() else 0)))

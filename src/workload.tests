@@ -36,9 +36,10 @@ test "a load of exactly 100% isn't an overload" {
 
 test "if a full run meets its deadlines, a longer one shows nothing new" (seed: u64) {
   set = samples.random_set(seed)
+  if is_overloaded(set) { return }
   end = full_length(set) else panic("the periods are small")
   full = simulation.run(set, end)
-  if is_overloaded(set) or full.missed.any(jobs => not jobs.is_empty()) { return }
+  if full.missed.any(jobs => not jobs.is_empty()) { return }
 
   longer = simulation.run(set, 5 * end)
   expect longer.missed.all(jobs => jobs.is_empty())
