@@ -163,6 +163,20 @@ test "a chain that stops partway is flagged as stalled" with scenarios {
   })
 }
 
+test "an overload is found, however slight it is" with scenarios {
+  // In each cycle of 10007 * 10009 * 10061us, these ask for 1us more than there is.
+  text = """
+    task a period=10007us run=6764us priority=3
+    task b period=10009us run=2406us priority=2
+    task d period=10061us run=842us  priority=1 deadline=1s
+    chain c: a
+    """
+  with_tool(() => {
+    result = run_on(text, text, "--for 1s")
+    expect_line(result, 1, "new: load 100.0% (OVERLOADED), no deadline missed")
+  })
+}
+
 test "a slower chain is flagged, even if the old set's run ended during a stall" with scenarios {
   // The log holds up the old chain from 990ms. The new one's worst reaction is 20ms.
   logging = "{pair}\ntask log period=1s run=8ms priority=9 offset=990ms"
