@@ -34,6 +34,25 @@ test "a load of exactly 100% isn't an overload" {
   expect load_percent(set_with(["4ms", "2ms"], "1ms")) == 75.0
 }
 
+test "a set that just fills the processor is overloaded by any more work" (
+  parts: List<u16>,
+  scale: u32,
+  extra_period: Span,
+) {
+  // Each task takes its part of the whole, at a period of its own.
+  shares = parts.map(part => Int(part) + 1) + [1]
+  var text = ""
+  for i, share in shares {
+    factor = Int(scale) % 1_000_000 + i + 1
+    text.add("task t{i} period={shares.sum() * factor}us run={share * factor}us priority=1\n")
+  }
+
+  expect not is_overloaded(task_file.parse(text))
+  expect is_overloaded(
+    task_file.parse("{text}task extra period={extra_period}us run=1us priority=1")
+  )
+}
+
 test "if a full run meets its deadlines, a longer one shows nothing new" (seed: u64) {
   set = samples.random_set(seed)
   if is_overloaded(set) { return }
