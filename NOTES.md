@@ -30,7 +30,7 @@
 - A chain that's only in the old set is shown, and isn't trouble. One that's only in the new set is trouble only if it has no output or stalls.
 - Both sets run for the longer of their default lengths: twice the latest offset, plus three cycles, plus the largest sum of a chain's periods and deadlines. A cycle is the periods' least common multiple, but at most 10 s or the longest period, whichever is more.
 - The report says when a run may not cover the whole schedule, and that doesn't change the exit code. A full run has uncut cycles, and allows a whole cycle in place of the deadline for each task that missed one. No run is full for an overloaded set.
-- Each task's share of the load is rounded down to a trillionth, so a set that's over 100% by less than a trillionth for each task may not be called overloaded.
+- A set is overloaded if its load is over 100% by any amount, even if that prints as 100.0%.
 - A swap may be of any two tasks, on the chain or not. Each recommendation is for the new set as given, and two of them may not work together.
 - The best swap is the one that leaves the fewest other chains both slower and troubled. Ties go to the shortest reaction, then the shortest age, then the closest priorities, then the tasks that are listed first. The report names each flowing chain that it slows.
 - A swap that stops another chain, or makes a stalled one wait longer, is never recommended, even if that wait then ends. For a stalled chain, a swap has to give a worst reaction that's no longer than the wait that was seen.

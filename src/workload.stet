@@ -1,4 +1,5 @@
 // What can be told about a task set without running it: its load, and how long a run it needs.
+import big { Integer }
 import ./micros { Span }
 import ./task_set { TaskSet }
 
@@ -6,16 +7,29 @@ import ./task_set { TaskSet }
 // schedule as if it repeated after this long, and the report says that the run was cut short.
 const longest_default_cycle = 10_000_000
 
-// The share of the processor that the tasks ask for is counted in these parts.
-const full_load: i128 = 1_000_000_000_000
+// The share of the processor that the tasks ask for, as an exact fraction.
+data Load { work: Integer, time: Integer }
 
-// Each task's share is rounded down, so a set that needs exactly all of the time isn't overloaded.
-fn load(set: TaskSet) -> i128 { set.tasks.sum(task => full_load * task.run / task.period) }
+fn load(set: TaskSet) -> Load {
+  var work = Integer.from_int(0), time = Integer.from_int(1)
+  for task in set.tasks {
+    work = work.mul_int(task.period).add(time.mul_int(task.run))
+    time = time.mul_int(task.period)
+  }
+
+  Load { work, time }
+}
 
 // An overloaded set is sure to miss a deadline, though perhaps only after the run has ended.
-pub fn is_overloaded(set: TaskSet) -> Bool { load(set) > full_load }
+pub fn is_overloaded(set: TaskSet) -> Bool {
+  Load { work, time } = load(set)
+  work.compare(time) > 0
+}
 
-pub fn load_percent(set: TaskSet) -> F64 { 100.0 * F64(load(set)) / F64(full_load) }
+pub fn load_percent(set: TaskSet) -> F64 {
+  Load { work, time } = load(set)
+  work.mul_int(100).divide_to_float(time) else panic("a period is at least 1us")
+}
 
 // Returns a length of run that shows every age and reaction that the set will ever have, if only
 // `late_tasks` miss deadlines. It's none if that's longer than any run can be, or if the set is
