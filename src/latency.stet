@@ -99,11 +99,9 @@ pub fn judge(before: Latency?, after: Latency) -> Verdict {
     (_, :stalled(_, _)) => :stalled
     (none, _) => :added
     (some(:silent), _) => :recovered
-    (some(:stalled(old_age, waited)), :flowing(age, reaction)) => if age > old_age
-        or reaction > waited {
-      :slower
-    } else {
-      :recovered
+    (some(:stalled(old_age, waited)), :flowing(age, reaction)) => {
+      is_slower = age > old_age or reaction > waited
+      if is_slower { :slower } else { :recovered }
     }
     (some(earlier), _) if earlier == after => :unchanged
     (some(earlier), _) => if is_worsened(earlier, after) { :slower } else { :faster }
