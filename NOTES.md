@@ -1,9 +1,13 @@
 # Notes
 
 ## Open questions about the spec
-- **What is a "troubled" chain?** Taken to be one that, in the new task set, never produces output, stalls, or has a longer worst age or worst reaction than in the old set, by any amount. If the old chain stalled, the figures in its row still count, so an update that revives a dead chain is SLOWER if its worst age is longer than any that the dead one had. Otherwise it's "recovered", as is a chain that had no output.
-- **What does it mean for a swap to "shorten" a chain?** Taken to mean that its worst age or its worst reaction gets shorter, and neither gets longer. Making a silent or stalled chain flow counts too.
+- **What is a "troubled" chain?** Taken to be one that, in the new task set, never produces output, stalls, or has a longer worst age or worst reaction than in the old set, by any amount. If the old chain stalled, its worst age and its wait still count, so an update that revives a dead chain is SLOWER if it exceeds either. Otherwise it's "recovered", as is a chain that had no output.
+- **What does it mean for a swap to "shorten" a chain?** Taken to mean that its worst age or its worst reaction gets shorter, and neither gets longer. Making a silent or stalled chain flow counts too, even if its worst age grows: swaps never look at a stalled chain's age. Refusing those swaps would sometimes leave a dead chain with no advice.
 - **What is an "introduced" miss, if the new set already misses deadlines?** Taken job by job: no job that met its deadline may miss it in the rerun, even if fewer jobs miss in all.
+- **Should a run that may not cover the whole schedule be able to pass, or to recommend a swap?** It can do both, with a warning. By default, periods of 10ms and 10.001ms get a run of 30s, which can show a worst age of 6ms where the true one is 15ms, or recommend a swap that misses a deadline later. The alternatives are to limit the run by its jobs and not its time, or to exit with 1.
+- **Is it trouble if a chain is dropped or renamed?** Taken not to be. So a slower chain whose name has a typo in the new file passes with exit code 0.
+- **Does the wait for a chain's first output count?** Taken not to. So an update that starts the motor task 5s late has the "same worst case", and only the count of overwritten samples shows it.
+- **If two tasks share several buffers, which carries the chain?** Only the first in the reader's `reads`. If another task always overwrites that one, the chain has NO OUTPUT, though the sample arrives by the second.
 - **How many processors, and do run times vary?** One processor, and each task has one fixed run time.
 
 ## Rules that must always hold
@@ -11,7 +15,7 @@
 2. No output in the run was older than the worst age that I'm shown, or younger than the best.
 3. A chain that never produces output is flagged, and never passes as a fast one.
 4. A swap is recommended only if its rerun shortens the chain.
-5. A recommended swap never makes a job miss a deadline that it met before.
+5. A recommended swap never makes a job miss a deadline that it met before, for as long as the run lasts.
 6. The processor always runs the most urgent job that's ready. A job reads when it first runs, and publishes when it finishes.
 7. The worst reaction that I'm shown is a real sample's, and no sample that got through waited longer.
 8. A swap that shortens the chain is refused only if it makes a job late, stops another chain, or makes a stalled one wait longer.
