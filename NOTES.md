@@ -1,14 +1,8 @@
 # Notes
 
 ## Open questions about the spec
-- **What is a "troubled" chain?** Taken to be one that, in the new task set, never produces output, stalls, or has a longer worst age or worst reaction than in the old set, by any amount. If the old chain stalled, its worst age and its wait still count, so an update that revives a dead chain is SLOWER if it exceeds either. Otherwise it's "recovered", as is a chain that had no output.
-- **What does it mean for a swap to "shorten" a chain?** Taken to mean that its worst age or its worst reaction gets shorter, and neither gets longer. Making a silent or stalled chain flow counts too, even if its worst age grows: swaps never look at a stalled chain's age. Refusing those swaps would sometimes leave a dead chain with no advice.
-- **What is an "introduced" miss, if the new set already misses deadlines?** Taken job by job: no job that met its deadline may miss it in the rerun, even if fewer jobs miss in all.
 - **Should a run that may not cover the whole schedule be able to pass, or to recommend a swap?** It can do both, with a warning. By default, periods of 10ms and 10.001ms get a run of 30s, which can show a worst age of 6ms where the true one is 15ms, or recommend a swap that misses a deadline later. The alternatives are to limit the run by its jobs and not its time, or to exit with 1.
 - **Is it trouble if a chain is dropped or renamed?** Taken not to be. So a slower chain whose name has a typo in the new file passes with exit code 0.
-- **Does the wait for a chain's first output count?** Taken not to. So an update that starts the motor task 5s late has the "same worst case", and only the count of overwritten samples shows it.
-- **If two tasks share several buffers, which carries the chain?** Only the first in the reader's `reads`. If another task always overwrites that one, the chain has NO OUTPUT, though the sample arrives by the second.
-- **How many processors, and do run times vary?** One processor, and each task has one fixed run time.
 
 ## Rules that must always hold
 1. Every age that I'm shown comes from a real sequence of reads and writes, and is exactly the output's time minus the sample's time.
@@ -21,11 +15,16 @@
 8. A swap that shortens the chain is refused only if it makes a job late, stops another chain, or makes a stalled one wait longer.
 
 ## Other rules
+- A chain of the new set is troubled if it never produces output, stalls, or has a longer worst age or worst reaction than in the old set, by any amount. If the old chain stalled, its worst age and its wait still count, so an update that revives a dead chain is SLOWER if it exceeds either. Otherwise it's "recovered", as is a chain that had no output.
+- A swap shortens a chain if its worst age or its worst reaction gets shorter, and neither gets longer. Making a silent or stalled chain flow counts too, even if its worst age grows.
+- A swap introduces a miss if any job that met its deadline misses it in the rerun, even if fewer jobs miss in all.
+- The wait for a chain's first output doesn't count toward its age or its reaction.
+- Between two tasks, a chain goes only through the first buffer in the reader's `reads` that the writer writes. If there's none, the chain has no output.
+- There's one processor, and each task has one fixed run time.
 - Among equal priorities, the job that was released first runs first, and then the task that's listed first. They don't preempt each other.
 - A late job runs to its end, and its task's later jobs wait behind it. None is dropped.
 - Finishing on the deadline meets it. A job that's unfinished when the run ends has missed only if its deadline has come.
 - A value that's published at the moment that a job starts is read by that job.
-- Between two tasks, a chain goes through the first buffer in the reader's `reads` that the writer writes. If there's none, the chain has no output.
 - A buffer may have several writers. A value from a task that isn't the chain's own replaces the sample, and carries none.
 - A result that came from no sample, as at start-up, isn't an output. Reactions count from the first sample that got through.
 - A chain has stalled as soon as its wait equals its longest finished reaction, since that wait can only end later.
