@@ -366,3 +366,62 @@ test "bad input is refused with 2" with scenarios {
     expect run_command("old").exit_code == 2
   })
 }
+
+const drive = """
+  task pedal period=10ms run=1ms priority=2 writes=p
+  task motor period=10ms run=1ms priority=1 reads=p
+  chain drive: pedal -> motor
+
+  """
+
+test "a period that drifts against another is followed to its worst age" with scenarios {
+  report = """
+    Ran each task set for 300072.002ms.
+    old: load 20.0%, no deadline missed
+    new: load 20.0%, no deadline missed
+
+    chain drive: SLOWER
+      pedal -> motor
+           best age  worst age  worst reaction  overwritten unread
+      old      10ms       10ms            20ms          0 of 30008
+      new       2ms   11.999ms            22ms          3 of 30008
+      new: 3 samples overwritten in p, unread by motor
+      No single priority swap shortens it safely.
+
+    Troubled chains: drive
+
+    """
+  old_text = drive.replace("reads=p", "reads=p offset=9ms")
+  new_text = old_text.replace("motor period=10ms", "motor period=10.001ms").replace("9ms", "1ms")
+  with_tool(() => {
+    expect run_on(old_text, new_text) == CommandResult { exit_code: 1, stdout: report }
+  })
+}
+
+test "a swap isn't recommended if it misses a deadline late in a long cycle" with scenarios {
+  new_text = """
+    task pedal period=10ms run=1ms priority=1 writes=p
+    task motor period=10ms run=1ms priority=3 reads=p deadline=2ms
+    task radio period=10.001ms run=1ms priority=2 offset=3ms
+    chain drive: pedal -> motor
+    """
+  report = """
+    Ran each task set for 300068ms.
+    old: load 20.0%, no deadline missed
+    new: load 30.0%, no deadline missed
+
+    chain drive: SLOWER
+      pedal -> motor
+           best age  worst age  worst reaction  overwritten unread
+      old       2ms        2ms            12ms          0 of 30007
+      new       9ms       10ms            20ms          0 of 30007
+      No single priority swap shortens it safely.
+
+    Troubled chains: drive
+
+    """
+  old_text = drive.replace("priority=2", "priority=3").replace("priority=1", "priority=2")
+  with_tool(() => {
+    expect run_on(old_text, new_text) == CommandResult { exit_code: 1, stdout: report }
+  })
+}
