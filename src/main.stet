@@ -58,6 +58,12 @@ fn run_length(options: Options, old_set: TaskSet, new_set: TaskSet) -> Span {
 }
 
 fn compare(options: Options) -> Comparison {
+  // Unless a length was chosen, neither set's run is cut short.
+  claim if succeeds and options.length is none {
+    workload.covers_three_cycles(result.before.set, result.before.outcome.end)
+      and workload.covers_three_cycles(result.after.set, result.after.outcome.end)
+  }
+
   old_set = load(options.old_file)
   new_set = load(options.new_file)
   end = run_length(options, old_set, new_set)

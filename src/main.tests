@@ -1,5 +1,6 @@
 // These tests run the real main on a simulated machine.
 import server/scenarios { CommandResult, run_command, write_file }
+import ./micros
 import ./plain_report
 import ./plain_rules { Run }
 import ./samples
@@ -423,5 +424,28 @@ test "a swap isn't recommended if it misses a deadline late in a long cycle" wit
   old_text = drive.replace("priority=2", "priority=3").replace("priority=1", "priority=2")
   with_tool(() => {
     expect run_on(old_text, new_text) == CommandResult { exit_code: 1, stdout: report }
+  })
+}
+
+// The worst age and the worst reaction of each chain of the new set.
+fn new_figures(report: Str) -> List<Text> {
+  report.lines()
+    .filter(line => line.starts_with("  new  "))
+    .map(line => line.words().list()[2..4].join(" "))
+}
+
+test "if the default run passes, a longer one shows nothing worse" (seed: u64) with scenarios {
+  text = samples.file_text(samples.drifting_set(seed))
+  with_tool(() => {
+    default = run_on(text, text, "--no-swaps")
+    expect default.exit_code <= 1
+    if default.exit_code != 0 { return }
+
+    heading = default.stdout.lines()[0]
+    length = micros.parse(heading.trim_prefix("Ran each task set for ").trim_suffix("."))
+      else panic("the report begins with the run's length")
+    longer = run_on(text, text, "--no-swaps --for {3 * length}us")
+    expect new_figures(longer.stdout) == new_figures(default.stdout)
+    expect longer.exit_code == 0
   })
 }

@@ -66,6 +66,21 @@ pub fn crowded_set(seed: u64) -> TaskSet {
   TaskSet { tasks, chains: [chain] }
 }
 
+// Makes a set whose periods drift against each other, so that its cycle may be thousands of periods
+// long. Its unit of time is anything from 1us to 100s.
+pub fn drifting_set(seed: u64) -> TaskSet {
+  var rng = random.new(seed), set = random_set(seed)
+  unit = 10.pow(rng.below(9))
+  for edit task in set.tasks {
+    task.period = (task.period + rng.below(2)) * unit
+    task.run *= unit
+    task.offset *= unit
+    task.deadline *= unit
+  }
+
+  set
+}
+
 // Changes a set as an update might. Priorities move, a run time may change, and the chains may be
 // listed in another order or renamed.
 pub fn random_update(set: TaskSet, seed: u64) -> TaskSet {

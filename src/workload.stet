@@ -39,6 +39,13 @@ pub fn full_length(set: TaskSet, late_tasks: [Size] = []) -> Span? {
   length_for(set, try hyperperiod(set), late_tasks)
 }
 
+// True if the whole pattern of releases comes round three times after every task has begun.
+pub spec fn covers_three_cycles(set: TaskSet, end: Int) -> Bool {
+  any cycle in 1..=end {
+    every task in set.tasks { cycle % task.period == 0 and task.offset + 3 * cycle <= end }
+  }
+}
+
 pub fn default_length(set: TaskSet) -> Span? {
   limit = max(longest_default_cycle, set.tasks.map(task => task.period).max() else 1)
   length_for(set, min(hyperperiod(set) else limit, limit), [])
