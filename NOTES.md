@@ -1,7 +1,6 @@
 # Notes
 
 ## Open questions about the spec
-- **Should a run that may not cover the whole schedule be able to pass, or to recommend a swap?** It can do both, with a warning. By default, periods of 10ms and 10.001ms get a run of 30s, which can show a worst age of 6ms where the true one is 15ms, or recommend a swap that misses a deadline later. The alternatives are to limit the run by its jobs and not its time, or to exit with 1.
 - **Is it trouble if a chain is dropped or renamed?** Taken not to be. So a slower chain whose name has a typo in the new file passes with exit code 0.
 
 ## Rules that must always hold
@@ -13,6 +12,7 @@
 6. The processor always runs the most urgent job that's ready. A job reads when it first runs, and publishes when it finishes.
 7. The worst reaction that I'm shown is a real sample's, and no sample that got through waited longer.
 8. A swap that shortens the chain is refused only if it makes a job late, stops another chain, or makes a stalled one wait longer.
+9. Without `--for`, exit code 0 means that no longer run would show the new set a greater age, a longer reaction or a missed deadline.
 
 ## Other rules
 - A chain of the new set is troubled if it never produces output, stalls, or has a longer worst age or worst reaction than in the old set, by any amount. If the old chain stalled, its worst age and its wait still count, so an update that revives a dead chain is SLOWER if it exceeds either. Otherwise it's "recovered", as is a chain that had no output.
@@ -31,8 +31,8 @@
 - A sample that's published several times is lost at most once, and only if none of its copies was read. One that's still in its buffer when the run ends isn't lost.
 - A chain may have a single task, or visit a task twice. One that names an unknown task is an error, and so is a file with no chains.
 - A chain that's only in the old set is shown, and isn't trouble. One that's only in the new set is trouble only if it has no output or stalls.
-- Both sets run for the longer of their default lengths: twice the latest offset, plus three cycles, plus the largest sum of a chain's periods and deadlines. A cycle is the periods' least common multiple, but at most 10 s or the longest period, whichever is more.
-- The report says when a run may not cover the whole schedule, and that doesn't change the exit code. A full run has uncut cycles, and allows a whole cycle in place of the deadline for each task that missed one. No run is full for an overloaded set.
+- Both sets run for the longer of their default lengths: twice the latest offset, plus three cycles, plus the largest sum of a chain's periods and deadlines. A cycle is the periods' least common multiple, however long.
+- The report says when a run may not cover the whole schedule, and that doesn't change the exit code. A full run has the default length, but allows a whole cycle in place of the deadline for each task that missed one. No run is full for an overloaded set.
 - A set is overloaded if its load is over 100% by any amount, even if that prints as 100.0%.
 - A swap may be of any two tasks, on the chain or not. Each recommendation is for the new set as given, and two of them may not work together.
 - The best swap is the one that leaves the fewest other chains both slower and troubled. Ties go to the shortest reaction, then the shortest age, then the closest priorities, then the tasks that are listed first. The report names each flowing chain that it slows.

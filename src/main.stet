@@ -17,7 +17,7 @@ import ./workload
 data Options {
   old_file: cli.File,  // the task set before the update
   new_file: cli.File,  // the task set after it
-  length: Text?,       // how long to run, such as 500ms (default: three cycles, if they're short)
+  length: Text?,       // how long to run, such as 500ms (default: three whole schedule cycles)
   no_swaps: Bool,      // don't try priority swaps, each of which takes a rerun
   trace: Bool,         // list the reads and writes behind every age
 }

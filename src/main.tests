@@ -323,7 +323,11 @@ test "a run is short if the schedule takes too long to repeat for any run" with 
     text.add("\ntask t{period} period={period}us run=1us priority=1")
   }
 
-  with_tool(() => { expect run_on(text, text).stdout.contains("may not cover") })
+  with_tool(() => {
+    expect run_on(text, text, "--for 32s").stdout.contains("may not cover")
+    expect run_on(text, text)
+      == refusal("these tasks need a run of over 1e9s, so choose a length with --for")
+  })
 }
 
 test "the longest times and the farthest priorities give exact answers" with scenarios {

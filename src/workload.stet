@@ -3,10 +3,6 @@ import big { Integer }
 import ./micros { Span }
 import ./task_set { TaskSet }
 
-// Periods with few common factors may take years to line up again. By default, a run treats the
-// schedule as if it repeated after this long, and the report says that the run was cut short.
-const longest_default_cycle = 10_000_000
-
 // The share of the processor that the tasks ask for, as an exact fraction.
 data Load { work: Integer, time: Integer }
 
@@ -46,9 +42,11 @@ pub spec fn covers_three_cycles(set: TaskSet, end: Int) -> Bool {
   }
 }
 
+// It's none if that's longer than any run can be.
 pub fn default_length(set: TaskSet) -> Span? {
-  limit = max(longest_default_cycle, set.tasks.map(task => task.period).max() else 1)
-  length_for(set, min(hyperperiod(set) else limit, limit), [])
+  claim if result is some(length) { covers_three_cycles(set, length) }
+
+  length_for(set, try hyperperiod(set), [])
 }
 
 // Once every task has begun, the schedule settles within one cycle. The second has every kind of
@@ -69,8 +67,14 @@ fn length_for(set: TaskSet, cycle: Span, late_tasks: [Size]) -> Span? {
 
 // Returns the time after which the releases repeat, which is the periods' least common multiple.
 fn hyperperiod(set: TaskSet) -> Span? {
+  claim if result is some(cycle) {
+    every task in set.tasks { cycle % task.period == 0 }
+  }
+
   var multiple: Span = 1
-  for task in set.tasks {
+  for done, task in set.tasks {
+    invariant every earlier in set.tasks[..done] { multiple % earlier.period == 0 }
+
     multiple = try Span.of(try (multiple / multiple.gcd(task.period)).checked_mul(task.period))
   }
 

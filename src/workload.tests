@@ -14,12 +14,12 @@ test "a run covers three cycles, and the time to cross a chain" {
   expect full_length(set) == 44_000 and default_length(set) == 44_000
 }
 
-test "by default, a very long cycle is cut short" {
+test "a very long cycle is never cut short" {
   expect full_length(set_with(["9973us", "10007us"])) == 3 * 9973 * 10_007 + 2 * 9973
-  expect default_length(set_with(["9973us", "10007us"])) == 30_000_000 + 2 * 9973
+  expect default_length(set_with(["9973us", "10007us"])) == 3 * 9973 * 10_007 + 2 * 9973
 
   unrelated = set_with(["1000003us", "1000033us", "1000037us", "1000039us"])
-  expect full_length(unrelated) is none and default_length(unrelated) == 32_000_006
+  expect full_length(unrelated) is none and default_length(unrelated) is none
 }
 
 test "a slow task still gets three periods, if a run can be that long" {
