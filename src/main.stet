@@ -12,6 +12,9 @@ import ./task_file
 import ./task_set { TaskSet }
 import ./workload
 
+// The most jobs that either set may release, unless the run's length was chosen with --for.
+const max_default_jobs = 100_000_000
+
 // Shows how a software update changes the data age and reaction time of chains of periodic tasks.
 // Exits with 1 if the new task set has a troubled chain, misses a deadline or is overloaded.
 data Options {
@@ -54,7 +57,13 @@ fn run_length(options: Options, old_set: TaskSet, new_set: TaskSet) -> Span {
       message: "these tasks need a run of over 1e9s, so choose a length with --for",
     }
 
-  max(old_length, new_length)
+  end = max(old_length, new_length)
+  if max(workload.job_count(old_set, end), workload.job_count(new_set, end)) > max_default_jobs {
+    need = "a run of {micros.format(end)}, with over {max_default_jobs.with_commas()} jobs"
+    fail BadInput { message: "these tasks need {need}, so choose a length with --for" }
+  }
+
+  end
 }
 
 fn compare(options: Options) -> Comparison {

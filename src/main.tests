@@ -453,3 +453,47 @@ test "if the default run passes, a longer one shows nothing worse" (seed: u64) w
     expect longer.exit_code == 0
   })
 }
+
+fn too_many_jobs(length: Str) -> CommandResult {
+  refusal(
+    "these tasks need a run of {length}, with over 100,000,000 jobs, so choose a length with --for"
+  )
+}
+
+test "a default run with too many jobs is refused, and --for runs part of it" with scenarios {
+  text = """
+    task steer period=1ms run=100us priority=3 reads=lane
+    task lidar period=16.667ms run=2ms priority=2
+    task camera period=33.333ms run=5ms priority=1 writes=lane
+    chain keep_lane: camera -> steer
+    """
+  report = """
+    Ran each task set for 1000ms.
+    That may not cover the whole schedule, so a longer run (--for) could find worse.
+    old: load 37.0%, no deadline missed
+    new: load 37.0%, no deadline missed
+
+    chain keep_lane: same worst case
+      camera -> steer
+           best age  worst age  worst reaction  overwritten unread
+      old     5.8ms   41.109ms        42.109ms             0 of 30
+      new     5.8ms   41.109ms        42.109ms             0 of 30
+
+    Troubled chains: none
+
+    """
+  with_tool(() => {
+    expect run_on(text, text) == too_many_jobs("1666683401.666ms")
+    expect run_on(text, text, "--for 1000ms") == CommandResult { exit_code: 0, stdout: report }
+  })
+}
+
+test "a set's jobs are counted over the run that the other set needs" with scenarios {
+  // This releases one job too many in the 1000.000001s that the other needs.
+  busy = "task a period=10us run=1us priority=1\nchain c: a"
+  slow = "task a period=200s run=1us priority=1 deadline=200.000001s\nchain c: a"
+  (old_text, new_text) = each((busy, slow), (slow, busy))
+  with_tool(() => {
+    expect run_on(old_text, new_text) == too_many_jobs("1000000.001ms")
+  })
+}

@@ -1,7 +1,8 @@
 // What can be told about a task set without running it: its load, and how long a run it needs.
 import big { Integer }
 import ./micros { Span }
-import ./task_set { TaskSet }
+import ./schedule
+import ./task_set { Task, TaskSet }
 
 // The share of the processor that the tasks ask for, as an exact fraction.
 data Load { work: Integer, time: Integer }
@@ -25,6 +26,17 @@ pub fn is_overloaded(set: TaskSet) -> Bool {
 pub fn load_percent(set: TaskSet) -> F64 {
   Load { work, time } = load(set)
   work.mul_int(100).divide_to_float(time) else panic("a period is at least 1us")
+}
+
+// Returns how many jobs the set releases before `end`.
+pub fn job_count(set: TaskSet, end: Span) -> i128 {
+  set.tasks.sum(task => i128(jobs_of(task, end)))
+}
+
+fn jobs_of(task: Task, end: Span) -> Size {
+  claim every job: Size { (job < result) == (schedule.released_at(task, job) < end) }
+
+  if end <= task.offset { 0 } else { (end - task.offset).ceil_div(task.period) }
 }
 
 // Returns a length of run that shows every age and reaction that the set will ever have, if only

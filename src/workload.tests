@@ -1,4 +1,5 @@
 import ./latency
+import ./plain
 import ./samples
 import ./simulation
 import ./task_file
@@ -25,6 +26,17 @@ test "a very long cycle is never cut short" {
 test "a slow task still gets three periods, if a run can be that long" {
   expect default_length(set_with(["1ms", "60s"])) == 180_002_000
   expect default_length(set_with(["1000000000s"])) is none
+}
+
+test "it counts the jobs that the plain model releases" (seed: u64, length: u8) {
+  set = samples.random_set(seed)
+  end = Int(length) + 1
+  expect job_count(set, end) == plain.schedule(set.tasks, end).size
+}
+
+test "a count of jobs may be too large for an Int" {
+  expect job_count(set_with(List.filled(10_000, "1us")), micros.max_micros)
+    == i128(micros.max_micros) * 10_000
 }
 
 test "a load of exactly 100% isn't an overload" {

@@ -1,5 +1,5 @@
 #!/bin/sh
-# Runs the built program on a controller of a real size, and on a long run.
+# Runs the built program on a controller of a real size, and on long runs.
 set -eu
 
 # Writes 120 tasks with a car's usual periods, from 1ms to 1s, and 24 chains of five tasks each. The
@@ -45,3 +45,18 @@ grep -A4 "^chain $1 faster" rerun | grep -q "^  new  *$6  *$7  *$8 "
 ages() { awk '/^  (old|new)  /{ print $2, $3, $4 }' "$1"; }
 [ "$(ages long | wc -l)" = 48 ]
 [ "$(ages short)" = "$(ages long)" ]
+
+# A default run may have exactly 100 million jobs in each set. With 1us more, only --for runs it.
+busy_set() { printf 'task a period=10us run=1us priority=1 deadline=%s\nchain c: a\n' "$1"; }
+busy_set 999.99996s > most
+"$PROGRAM" most most > report
+grep -q '^  new .* 0 of 100000000$' report
+
+busy_set 999.999961s > over
+code=0
+"$PROGRAM" over over > report 2> err || code=$?
+[ "$code" = 2 ]
+[ ! -s report ]
+grep -q ' 1000000.001ms, .* --for$' err
+"$PROGRAM" over over --for 1000000.001ms > report
+grep -q '^  new .* 0 of 100000001$' report
