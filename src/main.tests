@@ -497,3 +497,79 @@ test "a set's jobs are counted over the run that the other set needs" with scena
     expect run_on(old_text, new_text) == too_many_jobs("1000000.001ms")
   })
 }
+
+test "a typo in a chain's name doesn't hide a slowdown" with scenarios {
+  new_text = """
+    task pedal period=10ms run=1ms priority=1 writes=p
+    task motor period=10ms run=1ms priority=2 reads=p
+    chain driev: pedal -> motor
+    """
+  report = """
+    Ran each task set for 70ms.
+    old: load 20.0%, no deadline missed
+    new: load 20.0%, no deadline missed
+
+    chain driev: only in the new set
+      pedal -> motor
+           best age  worst age  worst reaction  overwritten unread
+      new      10ms       10ms            20ms              0 of 7
+
+    chain drive: DROPPED
+      pedal -> motor
+           best age  worst age  worst reaction  overwritten unread
+      old       2ms        2ms            12ms              0 of 7
+
+    Troubled chains: drive
+
+    """
+  with_tool(() => {
+    expect run_on(drive, new_text) == CommandResult { exit_code: 1, stdout: report }
+  })
+}
+
+test "dropped chains are named last, in the old file's order, and get no swaps" with scenarios {
+  old_text = drive.replace("chain", "chain sense: pedal\nchain") + "chain act: motor"
+  new_text = """
+    task pedal period=10ms run=1ms priority=1 writes=p
+    task motor period=10ms run=1ms priority=2 reads=p
+    chain drive: pedal -> motor
+    """
+  report = """
+    Ran each task set for 70ms.
+    old: load 20.0%, no deadline missed
+    new: load 20.0%, no deadline missed
+
+    chain drive: SLOWER
+      pedal -> motor
+            best age  worst age  worst reaction  overwritten unread
+      old        2ms        2ms            12ms              0 of 7
+      new       10ms       10ms            20ms              0 of 7
+      swap       2ms        2ms            12ms              0 of 7
+      Swap the priorities of pedal (1) and motor (2). The rerun adds no missed deadline.
+
+    chain sense: DROPPED
+      pedal
+           best age  worst age  worst reaction  overwritten unread
+      old       1ms        1ms            11ms              0 of 7
+
+    chain act: DROPPED
+      motor
+           best age  worst age  worst reaction  overwritten unread
+      old       1ms        1ms            11ms              0 of 7
+
+    Troubled chains: drive, sense, act
+
+    """
+  with_tool(() => {
+    expect run_on(old_text, new_text) == CommandResult { exit_code: 1, stdout: report }
+  })
+}
+
+test "a dropped chain is troubled even if it had no output" with scenarios {
+  with_tool(() => {
+    result = run_on("{pair}\nchain dead: b -> a", pair)
+    expect_line(result, 1, "chain dead: DROPPED")
+    expect_line(result, 1, "  old: no output, since a reads no buffer that b writes")
+    expect_line(result, 1, "Troubled chains: dead")
+  })
+}
