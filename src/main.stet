@@ -92,6 +92,13 @@ fn main() -> u8 {
     }
   }
 
+  // An update never passes if it lacks a chain that the old set had.
+  claim every compare(_) returned comparison {
+    every earlier in comparison.before.set.chains {
+      result != 0 or any chain in comparison.after.set.chains { chain.name == earlier.name }
+    }
+  }
+
   // What's printed is the report on that same comparison.
   claim before report.text(shown, _, _) { last compare returned made and identical(made, shown) }
   claim not compare returned _

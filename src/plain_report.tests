@@ -29,7 +29,8 @@ pub fn findings(old_run: Run, new_run: Run) -> List<Text> {
 
   for position, chain in old_run.set.chains {
     if new_run.set.chains.all(other => other.name != chain.name) {
-      lines += ["chain {chain.name}: only in the old set", row("old", old_run, position)]
+      troubled.push(chain.name)
+      lines += ["chain {chain.name}: DROPPED", row("old", old_run, position)]
     }
   }
 
@@ -182,6 +183,9 @@ pub fn exit_code(old_run: Run, new_run: Run) -> u8 {
   for chain in 0..new_run.set.chains.size {
     if plain_rules.is_troubled(old_run, new_run, chain) { return 1 }
   }
+
+  names = new_run.set.chains.map(chain => chain.name)
+  if not old_run.set.chains.all(chain => names.has(chain.name)) { return 1 }
 
   var cycle = 1
   for task in new_run.set.tasks { cycle *= task.period }

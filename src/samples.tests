@@ -82,7 +82,7 @@ pub fn drifting_set(seed: u64) -> TaskSet {
 }
 
 // Changes a set as an update might. Priorities move, a run time may change, and the chains may be
-// listed in another order or renamed.
+// listed in another order, renamed or dropped.
 pub fn random_update(set: TaskSet, seed: u64) -> TaskSet {
   var rng = random.new(seed), updated = copy set
   var priorities = set.tasks.map(task => task.priority)
@@ -94,6 +94,7 @@ pub fn random_update(set: TaskSet, seed: u64) -> TaskSet {
 
   rng.shuffle(edit updated.chains)
   if rng.chance(0.2) { updated.chains[0].name = "renamed" }
+  if rng.chance(0.2) { updated.chains.truncate(1) }
   updated
 }
 
