@@ -1,7 +1,7 @@
 # Notes
 
 ## Open questions about the spec
-- **Is it trouble if a chain is dropped or renamed?** Taken not to be. So a slower chain whose name has a typo in the new file passes with exit code 0.
+None.
 
 ## Rules that must always hold
 1. Every age that I'm shown comes from a real sequence of reads and writes, and is exactly the output's time minus the sample's time.
@@ -13,6 +13,7 @@
 7. The worst reaction that I'm shown is a real sample's, and no sample that got through waited longer.
 8. A swap that shortens the chain is refused only if it makes a job late, stops another chain, or makes a stalled one wait longer.
 9. Without `--for`, exit code 0 means that no longer run would show the new set a greater age, a longer reaction or a missed deadline.
+10. An update never passes if it lacks a chain that the old set had.
 
 ## Other rules
 - A chain of the new set is troubled if it never produces output, stalls, or has a longer worst age or worst reaction than in the old set, by any amount. If the old chain stalled, its worst age and its wait still count, so an update that revives a dead chain is SLOWER if it exceeds either. Otherwise it's "recovered", as is a chain that had no output.
@@ -30,7 +31,8 @@
 - A chain has stalled as soon as its wait equals its longest finished reaction, since that wait can only end later.
 - A sample that's published several times is lost at most once, and only if none of its copies was read. One that's still in its buffer when the run ends isn't lost.
 - A chain may have a single task, or visit a task twice. One that names an unknown task is an error, and so is a file with no chains.
-- A chain that's only in the old set is shown, and isn't trouble. One that's only in the new set is trouble only if it has no output or stalls.
+- A chain that's only in the old set is DROPPED, whatever it did there. It gets no line about swaps, and has no effect on other chains' swaps. The last line names dropped chains after the other troubled ones, in the old file's order.
+- A chain that's only in the new set is trouble only if it has no output or stalls.
 - Both sets run for the longer of their default lengths: twice the latest offset, plus three cycles, plus the largest sum of a chain's periods and deadlines. A cycle is the periods' least common multiple, however long.
 - The limit of 100 million jobs goes by that shared length, and by each set alone. A job that would be released just as the run ends isn't counted.
 - The report says when a run may not cover the whole schedule, and that doesn't change the exit code. A full run has the default length, but allows a whole cycle in place of the deadline for each task that missed one. No run is full for an overloaded set.

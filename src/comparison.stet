@@ -129,15 +129,40 @@ pub fn Comparison.troubled_chains(self) -> List<Size> {
   troubled
 }
 
-// Returns true if the new set has a troubled chain, or can't meet its deadlines.
+spec fn Comparison.is_dropped(self, earlier: Size) -> Bool {
+  require earlier < @before.set.chains.size
+
+  every chain in @after.set.chains { chain.name != @before.set.chains[earlier].name }
+}
+
+// Returns the positions in the old set of the chains that the new set lacks. They're troubled too.
+pub fn Comparison.dropped_chains(self) -> List<Size> {
+  claim every earlier in result { earlier < @before.set.chains.size }
+  claim every earlier in 0..@before.set.chains.size { result.has(earlier) == @is_dropped(earlier) }
+
+  var dropped = List<Size>()
+  for earlier, chain in @before.set.chains {
+    if @after.find_chain(chain.name) is none { dropped.push(earlier) }
+  }
+
+  dropped
+}
+
+// Returns true if a chain is troubled, or the new set can't meet its deadlines.
 pub fn Comparison.has_trouble(self) -> Bool {
   claim result
     == ((any chain in 0..@after.set.chains.size { @verdict(chain).is_troubled })
+      or (any earlier in 0..@before.set.chains.size { @is_dropped(earlier) })
       or @after.misses_a_deadline()
       or workload.is_overloaded(@after.set))
   claim if any chain in 0..@after.set.chains.size { @after.outputs(chain).is_empty() } { result }
 
-  not @troubled_chains().is_empty()
+  troubled = @troubled_chains()
+  dropped = @dropped_chains()
+  prove if troubled.first() is some(chain) { @verdict(chain).is_troubled }
+  prove if dropped.first() is some(earlier) { @is_dropped(earlier) }
+  not troubled.is_empty()
+    or not dropped.is_empty()
     or @after.outcome.missed.any(jobs => not jobs.is_empty())
     or workload.is_overloaded(@after.set)
 }

@@ -16,7 +16,7 @@ import ./workload
 const max_default_jobs = 100_000_000
 
 // Shows how a software update changes the data age and reaction time of chains of periodic tasks.
-// Exits with 1 if the new task set has a troubled chain, misses a deadline or is overloaded.
+// Exits with 1 if the new set troubles or drops a chain, misses a deadline or is overloaded.
 data Options {
   old_file: cli.File,  // the task set before the update
   new_file: cli.File,  // the task set after it

@@ -202,9 +202,11 @@ test "a missed deadline or an overload is trouble, though the chains are fine" w
 test "chains are paired by name, and one that's in only one set is still shown" with scenarios {
   with_tool(() => {
     result = run_on("{pair}\nchain gone: a", "chain fresh: b\n{pair}")
-    expect_line(result, 0, "chain c: same worst case")
-    expect_line(result, 0, "chain gone: only in the old set")
-    expect_line(result, 0, "chain fresh: only in the new set")
+    expect_line(result, 1, "chain c: same worst case")
+    expect_line(result, 1, "chain gone: DROPPED")
+    expect_line(result, 1, "chain fresh: only in the new set")
+    expect_line(result, 1, "Troubled chains: gone")
+    expect_line(run_on(pair, "chain fresh: b\n{pair}"), 0, "chain fresh: only in the new set")
   })
 }
 

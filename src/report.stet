@@ -27,18 +27,18 @@ pub fn text(comparison: Comparison, swaps: List<Advice?>?, with_trails: Bool) ->
     sections.push(chain_section(comparison, position, swaps, with_trails))
   }
 
-  for position, chain in comparison.before.set.chains {
+  var names = comparison.troubled_chains().map(chain => comparison.after.set.chains[chain].name)
+  for chain in comparison.dropped_chains() {
     invariant every done in 0..comparison.after.set.chains.size {
       flags_if_silent(sections[done + 1], comparison, done)
     }
 
-    if comparison.after.find_chain(chain.name) is none {
-      side = Side { label: "old", version: comparison.before, chain: position }
-      sections.push("chain {chain.name}: only in the old set\n{details([side], with_trails)}")
-    }
+    name = comparison.before.set.chains[chain].name
+    side = Side { label: "old", version: comparison.before, chain }
+    sections.push("chain {name}: DROPPED\n{details([side], with_trails)}")
+    names.push(name)
   }
 
-  names = comparison.troubled_chains().map(chain => comparison.after.set.chains[chain].name)
   sections.push("Troubled chains: {if names.is_empty() { "none" } else { names.join(", ") }}\n")
 
   sections.join("\n")
