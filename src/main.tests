@@ -575,3 +575,30 @@ test "a dropped chain is troubled even if it had no output" with scenarios {
     expect_line(result, 1, "Troubled chains: dead")
   })
 }
+
+test "a comment that ends with a lone CR doesn't hide the next line" with scenarios {
+  new_text = "task pedal period=10ms run=1ms priority=2 writes=p\r\n"
+    + "# added by the update\r"
+    + "task logger period=10ms run=5ms priority=1\n"
+    + "task motor period=10ms run=1ms priority=0 reads=p\n"
+    + "chain drive: pedal -> motor\n"
+  report = """
+    Ran each task set for 70ms.
+    old: load 20.0%, no deadline missed
+    new: load 70.0%, no deadline missed
+
+    chain drive: SLOWER
+      pedal -> motor
+            best age  worst age  worst reaction  overwritten unread
+      old        2ms        2ms            12ms              0 of 7
+      new        7ms        7ms            17ms              0 of 7
+      swap       2ms        2ms            12ms              0 of 7
+      Swap the priorities of pedal (2) and logger (1). The rerun adds no missed deadline.
+
+    Troubled chains: drive
+
+    """
+  with_tool(() => {
+    expect run_on(drive, new_text) == CommandResult { exit_code: 1, stdout: report }
+  })
+}
