@@ -1,3 +1,6 @@
+import random
+import ./samples
+
 const sample = """
   # A chain may come before its tasks.
   chain drive: pedal -> motor
@@ -35,6 +38,34 @@ test "it reads every setting, and fills in those that are left out" {
 
 test "a file from Windows reads the same" {
   expect parse("\u{feff}" + sample.replace("\n", "\r\n")) == parse(sample)
+}
+
+// Ends each line with any of the three endings.
+fn with_any_endings(lines: [Text], edit rng: random.Rng) -> Text {
+  var text = ""
+  for line in lines {
+    // An LF that came straight after a CR would make one ending of the two.
+    would_join = line.is_empty() and text.ends_with("\r")
+    text.add(line + ["\r", "\r\n", "\n"][rng.below(if would_join { 2 } else { 3 })])
+  }
+
+  text
+}
+
+test "any mix of line endings gives the same set, and the same line numbers" (seed: u64) {
+  set = samples.random_set(seed)
+  var rng = random.new(seed), lines = List<Text>()
+  for line in samples.file_text(set).lines() {
+    for _ in 0..rng.below(3) { lines.push(["", " ", "# a comment"][rng.below(3)]) }
+    lines.push(line + ["", " # a comment"][rng.below(2)])
+  }
+
+  expect parse(with_any_endings(lines, edit rng)) == set
+
+  at = rng.below(lines.size + 1)
+  lines.insert(at, each("task", "chain x: unknown"))
+  expect parse(with_any_endings(lines, edit rng)) fails Mistake { line_number, .. }
+    and line_number == at + 1
 }
 
 test "a chain goes through the first buffer that the reader lists and the writer writes" {
