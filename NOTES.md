@@ -14,6 +14,7 @@ None.
 8. A swap that shortens the chain is refused only if it makes a job late, stops another chain, or makes a stalled one wait longer.
 9. Without `--for`, exit code 0 means that no longer run would show the new set a greater age, a longer reaction or a missed deadline.
 10. An update never passes if it lacks a chain that the old set had.
+11. A file means the same with any of the three line endings: LF, CR LF and a lone CR.
 
 ## Other rules
 - A chain of the new set is troubled if it never produces output, stalls, or has a longer worst age or worst reaction than in the old set, by any amount. If the old chain stalled, its worst age and its wait still count, so an update that revives a dead chain is SLOWER if it exceeds either. Otherwise it's "recovered", as is a chain that had no output.

@@ -16,7 +16,10 @@ const name_characters = ascii_set_where(c => c.is_letter() or c.is_digit() or c 
 pub fn parse(text: Str) -> TaskSet {
   var tasks = List<Task>(), positions = Map<Text, Size>()
   var chain_lines = List<(Int, Str)>()
-  for index, line in text.trim_prefix("\u{feff}").lines() {
+
+  // `lines` doesn't know that a lone CR ends a line.
+  with_lf = text.trim_prefix("\u{feff}").replace("\r\n", "\n").replace("\r", "\n")
+  for index, line in with_lf.lines() {
     (content, _) = line.cut('#')
     keyword = content.words().first() else continue
     rest = content.trim_start()[keyword.size..]
