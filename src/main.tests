@@ -602,3 +602,36 @@ test "a comment that ends with a lone CR doesn't hide the next line" with scenar
     expect run_on(drive, new_text) == CommandResult { exit_code: 1, stdout: report }
   })
 }
+
+test "the best swap of 18 tasks is found, though it's of the 9th and the 18th" with scenarios {
+  var old_text = ""
+  for n in 1..=16 {
+    if n == 9 {
+      old_text.add("task pedal period=10ms run=1ms priority=21 writes=p\n")
+    }
+
+    old_text.add("task t{n} period=10ms run=100us priority={n}\n")
+  }
+
+  old_text.add("task motor period=10ms run=1ms priority=20 reads=p\nchain drive: pedal -> motor\n")
+  new_text = old_text.replace("21 writes", "20 writes").replace("20 reads", "21 reads")
+  report = """
+    Ran each task set for 70ms.
+    old: load 36.0%, no deadline missed
+    new: load 36.0%, no deadline missed
+
+    chain drive: SLOWER
+      pedal -> motor
+            best age  worst age  worst reaction  overwritten unread
+      old        2ms        2ms            12ms              0 of 7
+      new       10ms       10ms            20ms              0 of 7
+      swap       2ms        2ms            12ms              0 of 7
+      Swap the priorities of pedal (20) and motor (21). The rerun adds no missed deadline.
+
+    Troubled chains: drive
+
+    """
+  with_tool(() => {
+    expect run_on(old_text, new_text) == CommandResult { exit_code: 1, stdout: report }
+  })
+}

@@ -82,6 +82,24 @@ test "of two swaps that do as well, the one with the closer priorities wins" {
   expect swaps_for(in_order, text.replace("IDLE", "2")) == [Swap { first: 1, second: 3 }]
 }
 
+// A set of 18 tasks, in which pedal and motor have the top two priorities.
+fn crowd(pedal: Size, motor: Size, is_backward: Bool) -> TaskSet {
+  var lines: List<Text> = List.filled_by(18, at => "task t{at} period=100us run=1us priority={at}")
+  (first, second) = if is_backward { (20, 21) } else { (21, 20) }
+  lines[pedal] = "task pedal period=100us run=10us priority={first} writes=p"
+  lines[motor] = "task motor period=100us run=10us priority={second} reads=p"
+  task_file.parse("{lines.join("\n")}\nchain drive: pedal -> motor")
+}
+
+test "it finds the best swap, wherever its two tasks are listed" {
+  for second in 0..18 {
+    for first in 0..second {
+      comparison = Comparison(crowd(first, second, false), crowd(first, second, true), 300)
+      expect best_swaps(comparison).map(found => found?.swap) == [Swap { first, second }]
+    }
+  }
+}
+
 // The worst age and the worst reaction, by the plain model. A reaction that the run cut short
 // counts for as long as it lasted.
 fn plain_worst(set: TaskSet, chain: Size, end: Int) -> (Int, Int)? {
