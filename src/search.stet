@@ -16,6 +16,8 @@ data Candidate {
 
 Candidate is Ordered
 
+fn Candidate.swap(self) -> Swap { Swap { first: @first, second: @second } }
+
 data NewMiss {}
 
 // Returns an item for each chain of the new set. It's none if the chain isn't troubled, or if no
@@ -28,49 +30,106 @@ pub fn best_swaps(comparison: Comparison) -> List<Advice?> {
     }
   }
 
-  troubled = comparison.troubled_chains()
-  task_count = comparison.after.set.tasks.size
-  nothing: List<Candidate?> = List.filled(comparison.after.set.chains.size, none)
-  best = parallel.fold(
-    if troubled.is_empty() { 0 } else { task_count },
-    500,
-    nothing,
-    (edit found, first) => for second in first + 1..task_count {
-      try_swap(comparison, troubled, Swap { first, second }, edit found)
-    },
-    (edit found, take others) => for chain, other in others {
-      if other is some(candidate) { keep_better(edit found[chain], candidate) }
-    },
-  )
+  // It's the one that came out best of all the pairs.
+  claim every chain, found in result {
+    found?.swap == best_candidates(comparison)[chain].map(best => best.swap())
+  }
 
+  best = best_candidates(comparison)
   List.filled_by(best.size, chain => {
     candidate = try best[chain]
-    swap = Swap { first: candidate.first, second: candidate.second }
-    advice.approve(comparison.after, chain, swap) else panic("a rerun repeats exactly")
+    advice.approve(comparison.after, chain, candidate.swap()) else panic("a rerun repeats exactly")
   })
 }
 
-// One rerun serves all of the troubled chains.
-fn try_swap(comparison: Comparison, troubled: [Size], swap: Swap, edit best: [Candidate?]) {
+fn best_candidates(comparison: Comparison) -> List<Candidate?> {
+  spec wanted = comparison.troubled_chains()
+  spec count = comparison.after.set.tasks.size
+  claim result.size == comparison.after.set.chains.size
+
+  // If any chain is troubled, no pair of tasks is left out.
+  claim wanted.is_empty() or every first in 0..count {
+    every second in first + 1..count {
+      is_as_good(result, try_swap(comparison, wanted, Swap { first, second }))
+    }
+  }
+
+  troubled = comparison.troubled_chains()
+  task_count = comparison.after.set.tasks.size
+  parts = parallel.filled_by(
+    if troubled.is_empty() { 0 } else { task_count },
+    first => try_swaps_from(comparison, troubled, first),
+  )
+
+  var best: List<Candidate?> = List.filled(comparison.after.set.chains.size, none)
+  for at, part in parts {
+    invariant best.size == comparison.after.set.chains.size
+    invariant every done in 0..at { is_as_good(best, parts[done]) }
+
+    keep_better(edit best, part)
+  }
+
+  prove every first, part in parts {
+    every second in first + 1..task_count {
+      is_as_good(part, try_swap(comparison, troubled, Swap { first, second }))
+    }
+  }
+
+  best
+}
+
+// Tries one task with each that's listed after it, and returns the best candidate for each chain.
+fn try_swaps_from(comparison: Comparison, troubled: [Size], first: Size) -> List<Candidate?> {
+  claim result.size == comparison.after.set.chains.size
+  claim every second in first + 1..comparison.after.set.tasks.size {
+    is_as_good(result, try_swap(comparison, troubled, Swap { first, second }))
+  }
+
+  task_count = comparison.after.set.tasks.size
+  var best: List<Candidate?> = List.filled(comparison.after.set.chains.size, none)
+  for second in first + 1..task_count {
+    invariant best.size == comparison.after.set.chains.size
+    invariant every done in first + 1..second {
+      is_as_good(best, try_swap(comparison, troubled, Swap { first, second: done }))
+    }
+
+    keep_better(edit best, try_swap(comparison, troubled, Swap { first, second }))
+  }
+
+  best
+}
+
+// For each chain that `others` has a candidate for, `best` has one that's at least as good.
+spec fn is_as_good(best: [Candidate?], others: [Candidate?]) -> Bool {
+  best.size == others.size and every chain, other in others {
+    if other is some(candidate) { best[chain] is some(kept) and kept <= candidate }
+  }
+}
+
+// Returns a candidate for each troubled chain that the swap helps. One rerun serves all of them.
+fn try_swap(comparison: Comparison, troubled: [Size], swap: Swap) -> List<Candidate?> {
+  claim result.size == comparison.after.set.chains.size
+
   base = comparison.after
+  var found: List<Candidate?> = List.filled(base.set.chains.size, none)
   distance =
     (i128(base.set.tasks[swap.first].priority) - base.set.tasks[swap.second].priority).abs()
-  if distance == 0 { return }
+  if distance == 0 { return found }
 
   // Most swaps that are far apart make a job late at once, so their reruns are short.
   rerun = Version.watched(swap.apply(base.set), base.outcome.end, (task, job) => {
     if not base.outcome.missed[task].has(job) { fail NewMiss {} }
   }) catch _ {
-    return
+    return found
   }
 
-  if advice.adds_a_miss(base, rerun) or advice.stops_a_chain(base, rerun) { return }
+  if advice.adds_a_miss(base, rerun) or advice.stops_a_chain(base, rerun) { return found }
 
   chains_harmed = count_harmed(comparison, rerun)
   for chain in troubled {
     after = rerun.latency(chain)
     if latency.is_shortened(base.latency(chain), after) and after is :flowing(age, reaction) {
-      candidate = Candidate {
+      found[chain] = Candidate {
         chains_harmed,
         reaction,
         age,
@@ -78,10 +137,10 @@ fn try_swap(comparison: Comparison, troubled: [Size], swap: Swap, edit best: [Ca
         first: swap.first,
         second: swap.second,
       }
-
-      keep_better(edit best[chain], candidate)
     }
   }
+
+  found
 }
 
 fn count_harmed(comparison: Comparison, rerun: Version) -> Size {
@@ -97,7 +156,13 @@ fn count_harmed(comparison: Comparison, rerun: Version) -> Size {
   count
 }
 
-fn keep_better(edit best: Candidate?, candidate: Candidate) {
-  if best is some(earlier) and earlier < candidate { return }
-  best = candidate
+fn keep_better(edit best: [Candidate?], others: [Candidate?]) {
+  require best.size == others.size
+  claim is_as_good(best, old best) and is_as_good(best, others)
+
+  for chain, other in others {
+    candidate = other else continue
+    if best[chain] is some(earlier) and earlier < candidate { continue }
+    best[chain] = candidate
+  }
 }
