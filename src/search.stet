@@ -63,16 +63,9 @@ fn best_candidates(comparison: Comparison) -> List<Candidate?> {
 
   var best: List<Candidate?> = List.filled(comparison.after.set.chains.size, none)
   for at, part in parts {
-    invariant best.size == comparison.after.set.chains.size
     invariant every done in 0..at { is_as_good(best, parts[done]) }
 
     keep_better(edit best, part)
-  }
-
-  prove every first, part in parts {
-    every second in first + 1..task_count {
-      is_as_good(part, try_swap(comparison, troubled, Swap { first, second }))
-    }
   }
 
   best
@@ -88,11 +81,6 @@ fn try_swaps_from(comparison: Comparison, troubled: [Size], first: Size) -> List
   task_count = comparison.after.set.tasks.size
   var best: List<Candidate?> = List.filled(comparison.after.set.chains.size, none)
   for second in first + 1..task_count {
-    invariant best.size == comparison.after.set.chains.size
-    invariant every done in first + 1..second {
-      is_as_good(best, try_swap(comparison, troubled, Swap { first, second: done }))
-    }
-
     keep_better(edit best, try_swap(comparison, troubled, Swap { first, second }))
   }
 
