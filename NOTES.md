@@ -36,7 +36,7 @@ None.
 - A chain that's only in the new set is trouble only if it has no output or stalls.
 - Both sets run for the longer of their default lengths: twice the latest offset, plus three cycles, plus the largest sum of a chain's periods and deadlines. A cycle is the periods' least common multiple, however long.
 - The limit of 100 million jobs goes by that shared length, and by each set alone. A job that would be released just as the run ends isn't counted.
-- The report says when a run may not cover the whole schedule, and that doesn't change the exit code. A full run has the default length, but allows a whole cycle in place of the deadline for each task that missed one. No run is full for an overloaded set.
+- The report says when a run may not cover the whole schedule, and that doesn't change the exit code. A full run has the set's default length, but allows a whole cycle in place of the deadline for each task that missed one. No run is full for an overloaded set.
 - A set is overloaded if its load is over 100% by any amount, even if that prints as 100.0%.
 - A swap may be of any two tasks, on the chain or not. Each recommendation is for the new set as given, and two of them may not work together.
 - The best swap is the one that leaves the fewest other chains both slower and troubled. Ties go to the shortest reaction, then the shortest age, then the closest priorities, then the tasks that are listed first. The report names each flowing chain that it slows.
