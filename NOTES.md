@@ -7,17 +7,24 @@ None.
 1. Every age that I'm shown comes from a real sequence of reads and writes, and is exactly the output's time minus the sample's time.
 2. No output in the run was older than the worst age that I'm shown, or younger than the best.
 3. A chain that never produces output is flagged, and never passes as a fast one.
-4. A swap is recommended only if its rerun shortens the chain.
+4. A swap is recommended only if its rerun shortens the chain. A plan's step shortens a chain that the steps before it left troubled.
 5. A recommended swap never makes a job miss a deadline that it met before, for as long as the run lasts.
 6. The processor always runs the most urgent job that's ready. A job reads when it first runs, and publishes when it finishes.
 7. The worst reaction that I'm shown is a real sample's, and no sample that got through waited longer.
-8. A swap that shortens the chain is refused only if it makes a job late, stops another chain, or makes a stalled one wait longer.
+8. Outside a plan, a swap that shortens the chain is refused only if it makes a job late, stops another chain, or makes a stalled one wait longer.
 9. Without `--for`, exit code 0 means that no longer run would show the new set a greater age, a longer reaction or a missed deadline.
 10. An update never passes if it lacks a chain that the old set had.
 11. A file means the same with any of the three line endings: LF, CR LF and a lone CR.
+12. An update never passes with a chain over a budget that either file gives it.
+13. If I make a plan's swaps in order and rerun for as long, I get its `plan` rows, no job is newly late, and no chain is newly troubled.
+14. Without budgets or `--plan`, every report is as it was before they were added.
 
 ## Other rules
-- A chain of the new set is troubled if it never produces output, stalls, or has a longer worst age or worst reaction than in the old set, by any amount. If the old chain stalled, its worst age and its wait still count, so an update that revives a dead chain is SLOWER if it exceeds either. Otherwise it's "recovered", as is a chain that had no output.
+- A chain of the new set is troubled if it never produces output, stalls, or has a worst age or worst reaction that's over its limit, by any amount. A measure's limit is its budget, or else the old set's figure, if there is one. If the old chain stalled, its worst age and its wait are those figures, so an update that revives a dead chain is slower if it exceeds either. Otherwise it's "recovered", as is a chain that had no output.
+- For each measure, the tighter of the two files' budgets counts, or the only one. Equal is within. Only the new set is held to a budget.
+- A flowing chain that exceeds a budget is OVER BUDGET, even if it's faster, recovered or new. A slower one is "slower, within budget" if every measure that grew has a budget, and otherwise SLOWER.
+- Only a chain that flows in the new set gets a `Budget:` line. It comes after the remarks and the `--trace` lines, and before the lines about swaps.
+- A budget line is a mistake if it has no setting, an unknown or repeated one or a zero time, if its own file lacks the chain, or if the chain has a budget line already.
 - A swap shortens a chain if its worst age or its worst reaction gets shorter, and neither gets longer. Making a silent or stalled chain flow counts too, even if its worst age grows.
 - A swap introduces a miss if any job that met its deadline misses it in the rerun, even if fewer jobs miss in all.
 - The wait for a chain's first output doesn't count toward its age or its reaction.
@@ -33,11 +40,15 @@ None.
 - A sample that's published several times is lost at most once, and only if none of its copies was read. One that's still in its buffer when the run ends isn't lost.
 - A chain may have a single task, or visit a task twice. One that names an unknown task is an error, and so is a file with no chains.
 - A chain that's only in the old set is DROPPED, whatever it did there. It gets no line about swaps, and has no effect on other chains' swaps. The last line names dropped chains after the other troubled ones, in the old file's order.
-- A chain that's only in the new set is trouble only if it has no output or stalls.
+- A chain that's only in the new set is trouble only if it has no output, stalls or is over a budget.
 - Both sets run for the longer of their default lengths: twice the latest offset, plus three cycles, plus the largest sum of a chain's periods and deadlines. A cycle is the periods' least common multiple, however long.
 - The limit of 100 million jobs goes by that shared length, and by each set alone. A job that would be released just as the run ends isn't counted.
 - The report says when a run may not cover the whole schedule, and that doesn't change the exit code. A full run has the set's default length, but allows a whole cycle in place of the deadline for each task that missed one. No run is full for an overloaded set.
 - A set is overloaded if its load is over 100% by any amount, even if that prints as 100.0%.
-- A swap may be of any two tasks, on the chain or not. Each recommendation is for the new set as given, and two of them may not work together.
-- The best swap is the one that leaves the fewest other chains both slower and troubled. Ties go to the shortest reaction, then the shortest age, then the closest priorities, then the tasks that are listed first. The report names each flowing chain that it slows.
+- A swap may be of any two tasks, on the chain or not. Outside a plan, each recommendation is for the new set as given, and two of them may not work together.
+- The best swap is the one that leaves the fewest other chains both slower and troubled. Ties go to one that leaves the chain within its budgets, then the shortest reaction, then the shortest age, then the closest priorities, then the tasks that are listed first. The report names each flowing chain that it slows.
 - A swap that stops another chain, or makes a stalled one wait longer, is never recommended, even if that wait then ends. For a stalled chain, a swap has to give a worst reaction that's no longer than the wait that was seen.
+- A flowing chain's excess is the sum of the amounts by which its two measures exceed their limits. Other chains have none.
+- Each step of a plan tries every swap on the set so far, for the same length of run. One qualifies if it would be approved alone for a chain that's still troubled, raises no flowing chain's excess, and makes a chain flow or lowers the total excess. A chain that only begins to flow with the swap may have any excess.
+- A step takes the swap that leaves the fewest chains not flowing, then the least total excess, then the closest priorities, then the tasks that are listed first. The plan ends when none qualifies.
+- With `--plan`, the report always has a Plan section, even if no chain is troubled. "Still troubled" includes dropped chains. Titles, `Budget:` lines, the last line and the exit code judge the new set as given.
