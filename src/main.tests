@@ -635,3 +635,18 @@ test "the best swap of 18 tasks is found, though it's of the 9th and the 18th" w
     expect run_on(old_text, new_text) == CommandResult { exit_code: 1, stdout: report }
   })
 }
+
+const pedal_and_motor = """
+  task pedal period=10ms run=1ms priority=2 writes=position
+  task motor period=10ms run=1ms priority=1 reads=position
+  chain drive: pedal -> motor
+
+  """
+
+test "a budget can't name a chain that only the other file has" with scenarios {
+  old_text = "{pedal_and_motor}chain sense: pedal\n"
+  new_text = "{pedal_and_motor}budget drive age=5ms\nbudget sense age=5ms\n"
+  with_tool(() => {
+    expect run_on(old_text, new_text) == refusal("new:5: there is no chain named sense")
+  })
+}

@@ -98,6 +98,18 @@ pub fn random_update(set: TaskSet, seed: u64) -> TaskSet {
   updated
 }
 
+// Gives some chains a budget for one measure or both, of about the size that these sets reach.
+pub fn with_budgets(set: TaskSet, seed: u64) -> TaskSet {
+  var rng = random.new(seed), budgeted = copy set
+  for edit chain in budgeted.chains {
+    size = 1 + rng.below(12 * chain.tasks.size)
+    chain.budget.age = if rng.chance(0.4) { size } else { none }
+    chain.budget.reaction = if rng.chance(0.4) { size + rng.below(24) } else { none }
+  }
+
+  budgeted
+}
+
 pub fn file_text(set: TaskSet) -> Text {
   var text = ""
   for task in set.tasks {
@@ -110,6 +122,10 @@ pub fn file_text(set: TaskSet) -> Text {
 
   for chain in set.chains {
     text.add("chain {chain.name}: {chain.tasks.map(task => set.tasks[task].name).join(" -> ")}\n")
+    var settings = ""
+    if chain.budget.age is some(age) { settings.add(" age={age}us") }
+    if chain.budget.reaction is some(reaction) { settings.add(" reaction={reaction}us") }
+    if not settings.is_empty() { text.add("budget {chain.name}{settings}\n") }
   }
 
   text

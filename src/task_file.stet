@@ -1,4 +1,5 @@
 // Reads a task set from text. README.md describes the format.
+import ./limits { Limits }
 import ./micros { Micros, Span }
 import ./task_set { Chain, Task, TaskSet }
 
@@ -7,15 +8,17 @@ pub data Mistake { line_number: Int, problem: Text }
 // A mistake, before its line is known.
 data Problem { text: Text }
 
-const setting_names: List<Text> = [
+const task_settings: List<Text> = [
   "period", "run", "priority", "offset", "deadline", "reads", "writes",
 ]
+
+const budget_settings: List<Text> = ["age", "reaction"]
 
 const name_characters = ascii_set_where(c => c.is_letter() or c.is_digit() or c is '_' | '-' | '.')
 
 pub fn parse(text: Str) -> TaskSet {
   var tasks = List<Task>(), positions = Map<Text, Size>()
-  var chain_lines = List<(Int, Str)>()
+  var chain_lines = List<(Int, Str)>(), budget_lines = List<(Int, Str)>()
 
   // `lines` doesn't know that a lone CR ends a line.
   with_lf = text.trim_prefix("\u{feff}").replace("\r\n", "\n").replace("\r", "\n")
@@ -32,25 +35,40 @@ pub fn parse(text: Str) -> TaskSet {
           tasks.push(task)
         }
         "chain" => chain_lines.push((index + 1, rest))
-        else => fail Problem { text: "a line begins with task or chain, not {keyword}" }
+        "budget" => budget_lines.push((index + 1, rest))
+        else => fail Problem { text: "a line begins with task, chain or budget, not {keyword}" }
       }
     } catch problem {
       fail Mistake { line_number: index + 1, problem: problem.text }
     }
   }
 
-  // Chains are read last, so that they can name tasks that come later in the file.
-  var chains = List<Chain>(), chain_names = Set<Text>()
+  // Chains and then budgets are read last, so that they can name what comes later in the file.
+  var chains = List<Chain>(), chain_positions = Map<Text, Size>()
   for (line_number, rest) in chain_lines {
     chain = parse_chain(rest, positions) catch problem {
       fail Mistake { line_number, problem: problem.text }
     }
 
-    if not chain_names.add(chain.name) {
+    if chain_positions.has(chain.name) {
       fail Mistake { line_number, problem: "chain {chain.name} is defined twice" }
     }
 
+    chain_positions[chain.name] = chains.size
     chains.push(chain)
+  }
+
+  for (line_number, rest) in budget_lines {
+    (position, budget) = parse_budget(rest, chain_positions) catch problem {
+      fail Mistake { line_number, problem: problem.text }
+    }
+
+    edit chain = chains[position]
+    if chain.budget != Limits {} {
+      fail Mistake { line_number, problem: "chain {chain.name} has a budget already" }
+    }
+
+    chain.budget = budget
   }
 
   TaskSet { tasks, chains }
@@ -60,7 +78,7 @@ pub fn parse(text: Str) -> TaskSet {
 fn parse_task(text: Str) -> Task {
   words = text.words().list()
   name = parse_name(words.first() else "")
-  settings = parse_settings(words[1..])
+  settings = parse_settings(words[1..], task_settings)
   period = parse_span("period", required(settings, "period"))
   priority = required(settings, "priority").to_int()
     else fail Problem { text: "priority has to be a whole number" }
@@ -93,13 +111,30 @@ fn parse_chain(text: Str, positions: Map<Text, Size>) -> Chain {
   Chain { name: parse_name(name.trim()), tasks }
 }
 
-fn parse_settings(words: [Str]) -> Map<Text, Text> {
+// Reads "CHAIN age=10ms reaction=25ms", and returns the chain's position with its budget.
+fn parse_budget(text: Str, chain_positions: Map<Text, Size>) -> (Size, Limits) {
+  words = text.words().list()
+  name = parse_name(words.first() else "")
+  position = chain_positions.get(name) else fail Problem { text: "there is no chain named {name}" }
+  settings = parse_settings(words[1..], budget_settings)
+  if settings.is_empty() {
+    fail Problem { text: "a budget needs an age, a reaction or both" }
+  }
+
+  var budget = Limits {}
+  if settings.get("age") is some(value) { budget.age = parse_span("age", value) }
+  if settings.get("reaction") is some(value) { budget.reaction = parse_span("reaction", value) }
+  (position, budget)
+}
+
+// The first of `names` has to take a time, since it serves as the example in a message.
+fn parse_settings(words: [Str], names: [Text]) -> Map<Text, Text> {
   var settings = Map<Text, Text>()
   for word in words {
     (key, some(value)) = word.cut('=')
-      else fail Problem { text: "expected a setting such as period=10ms, not {word}" }
-    if not setting_names.has(key) {
-      fail Problem { text: "{key} isn't one of the settings: {setting_names.join(", ")}" }
+      else fail Problem { text: "expected a setting such as {names[0]}=10ms, not {word}" }
+    if not names.has(key) {
+      fail Problem { text: "{key} isn't one of the settings: {names.join(", ")}" }
     }
 
     if settings.has(key) { fail Problem { text: "{key} is set twice" } }

@@ -36,6 +36,23 @@ test "it reads every setting, and fills in those that are left out" {
     == TaskSet { tasks: [pedal, motor], chains: [Chain { name: "drive", tasks: [0, 1] }] }
 }
 
+test "a budget may come before its chain, and may cap either measure or both" {
+  (settings, budget) = each(
+    ("age=2.5ms", Limits { age: 2500 }),
+    ("reaction=1s", Limits { reaction: 1_000_000 }),
+    ("reaction=25ms age=1us  # a comment", Limits { age: 1, reaction: 25_000 }),
+  )
+  set = parse("budget drive {settings}\nchain sense: pedal\n{sample}")
+  expect set.chains.map(chain => chain.budget) == [Limits {}, budget]
+}
+
+test "a chain's second budget line is a mistake, even if it caps the other measure" {
+  expect parse("budget drive age=1ms\nbudget drive reaction=1ms\n{sample}") fails Mistake {
+    line_number: 2,
+    problem: "chain drive has a budget already",
+  }
+}
+
 test "a file from Windows reads the same" {
   expect parse("\u{feff}" + sample.replace("\n", "\r\n")) == parse(sample)
 }
@@ -53,7 +70,7 @@ fn with_any_endings(lines: [Text], edit rng: random.Rng) -> Text {
 }
 
 test "any mix of line endings gives the same set, and the same line numbers" (seed: u64) {
-  set = samples.random_set(seed)
+  set = samples.with_budgets(samples.random_set(seed), seed)
   var rng = random.new(seed), lines = List<Text>()
   for line in samples.file_text(set).lines() {
     for _ in 0..rng.below(3) { lines.push(["", " ", "# a comment"][rng.below(3)]) }
@@ -63,7 +80,7 @@ test "any mix of line endings gives the same set, and the same line numbers" (se
   expect parse(with_any_endings(lines, edit rng)) == set
 
   at = rng.below(lines.size + 1)
-  lines.insert(at, each("task", "chain x: unknown"))
+  lines.insert(at, each("task", "chain x: unknown", "budget unknown age=1ms"))
   expect parse(with_any_endings(lines, edit rng)) fails Mistake { line_number, .. }
     and line_number == at + 1
 }
@@ -86,7 +103,7 @@ fn problem_with(line: Str) -> Text {
 }
 
 test problem_with {
-  "job b"                                   => "a line begins with task or chain, not job"
+  "job b"                                   => "a line begins with task, chain or budget, not job"
   "task"                                    => "a name is missing"
   "task period=1ms"                         => "period=1ms isn't a name: use letters, digits and _ - ."
   "task a period=1ms run=1us priority=1"    => "task a is defined twice"
@@ -107,4 +124,16 @@ test problem_with {
   "chain d: a ->"                           => "a name is missing"
   "chain d: a -> b"                         => "there is no task named b"
   "chain d:a->a"                            => "none"
+  "budget"                                  => "a name is missing"
+  "budget age=1ms"                          => "age=1ms isn't a name: use letters, digits and _ - ."
+  "budget c"                                => "a budget needs an age, a reaction or both"
+  "budget c # age=1ms"                      => "a budget needs an age, a reaction or both"
+  "budget a age=1ms"                        => "there is no chain named a"
+  "budget c period=1ms"                     => "period isn't one of the settings: age, reaction"
+  "budget c age 1ms"                        => "expected a setting such as age=10ms, not age"
+  "budget c age=1ms age=1ms"                => "age is set twice"
+  "budget c age=0ms"                        => "age can't be zero"
+  "budget c age=1ms reaction=0us"           => "reaction can't be zero"
+  "budget c age=-1ms"                       => "age has to be a time such as 250us, 2.5ms or 1s, in whole microseconds up to 1e9s"
+  "task b age=1ms"                          => "age isn't one of the settings: period, run, priority, offset, deadline, reads, writes"
 }

@@ -1,4 +1,5 @@
 // One version of the software: its periodic tasks, and the chains to follow through them.
+import ./limits { Limits }
 import ./micros { Micros, Span }
 import ./wiring
 
@@ -15,8 +16,8 @@ pub data Task {
 }
 
 // The tasks are positions in the set's list. The first one takes the samples, and the last one's
-// results are the outputs.
-pub data Chain { name: Text, tasks: List<Size> } where tasks.size > 0
+// results are the outputs. The budget is the one that this set's own file gives.
+pub data Chain { name: Text, tasks: List<Size>, budget: Limits = Limits {} } where tasks.size > 0
 
 pub data TaskSet { tasks: List<Task>, chains: List<Chain> }
 
