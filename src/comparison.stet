@@ -1,6 +1,7 @@
 // Runs the old and the new task set for the same length of time, and pairs up their chains by name.
 import ./history
 import ./latency { Latency, Verdict }
+import ./limits { Limits }
 import ./micros { Micros }
 import ./schedule
 import ./simulation { Outcome }
@@ -86,29 +87,54 @@ pub fn Comparison.old_latency(self, chain: Size) -> Latency? {
   @before.latency(try @old_position(chain))
 }
 
+// For each measure, the tighter of the two files' budgets counts, so an update can't loosen one.
+pub fn Comparison.budget(self, chain: Size) -> Limits {
+  own = @after.set.chains[chain].budget
+  earlier = @old_position(chain) else return own
+  own.tighter(@before.set.chains[earlier].budget)
+}
+
+// True if neither file's budget for the chain rules these figures out.
+pub spec fn Comparison.both_files_allow(self, chain: Size, age: Int, reaction: Int) -> Bool {
+  require chain < @after.set.chains.size
+
+  own = @after.set.chains[chain]
+  own.budget.allows(age, reaction)
+    and not (@before.set.chains.find_where(other => other.name == own.name) is some(earlier)
+      and not @before.set.chains[earlier].budget.allows(age, reaction))
+}
+
 pub fn Comparison.verdict(self, chain: Size) -> Verdict {
   claim (result is :silent) == @after.outputs(chain).is_empty()
 
   // A chain is judged against the old set's chain of the same name, wherever that's listed.
   claim match @before.set.chains.find_where(other => other.name == @after.set.chains[chain].name) {
-    some(earlier) => result == latency.judge(@before.latency(earlier), @after.latency(chain))
-    none => result == latency.judge(none, @after.latency(chain))
+    some(earlier) =>
+      result == latency.judge(@before.latency(earlier), @after.latency(chain), @budget(chain))
+    none => result == latency.judge(none, @after.latency(chain), @budget(chain))
   }
 
-  // If the old chain had any output, a flowing one is troubled exactly when it has an age or a
-  // reaction that's longer than all of the old run's.
+  claim (result is :over_budget)
+    == (@after.latency(chain) is :flowing(age, reaction)
+      and not @both_files_allow(chain, age, reaction))
+
+  // If the old chain had any output, a flowing one that isn't over a budget is troubled exactly
+  // when a measure that neither file caps is longer than all of the old run's.
   claim if @old_position(chain) is some(earlier)
       and @after.latency(chain) is :flowing(age, reaction) {
     outputs = @before.outputs(earlier)
-    is_older = every times in outputs { times.1 - times.0 < age }
-    is_later = every times in outputs {
+    budgets = [@before.set.chains[earlier].budget, @after.set.chains[chain].budget]
+    is_older = budgets.all(budget => budget.age is none)
+      and every times in outputs { times.1 - times.0 < age }
+    is_later = budgets.all(budget => budget.reaction is none) and every times in outputs {
       history.waited(outputs, times.0, @before.outcome.end) < reaction
     }
 
-    result.is_troubled == (not outputs.is_empty() and (is_older or is_later))
+    result.is_troubled
+      == (result is :over_budget or (not outputs.is_empty() and (is_older or is_later)))
   }
 
-  latency.judge(@old_latency(chain), @after.latency(chain))
+  latency.judge(@old_latency(chain), @after.latency(chain), @budget(chain))
 }
 
 pub fn Comparison.troubled_chains(self) -> List<Size> {

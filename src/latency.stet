@@ -1,5 +1,6 @@
 // Sums up how slow a chain was, and judges one run of it against another.
 import ./history { newest_sample, superseded_at }
+import ./limits { Limits }
 import ./micros { Micros }
 import ./tracker { Tracker }
 
@@ -72,28 +73,52 @@ pub fn is_worsened(before: Latency, after: Latency) -> Bool {
   }
 }
 
-pub table Verdict | is_troubled: Bool {
-  silent          | true
-  stalled         | true
-  slower          | true
-  unchanged       | false
-  faster          | false
-  recovered       | false
-  added           | false
+// A measure's limit is its budget, or else its figure in the old set, if it has one.
+pub fn limits_for(before: Latency?, budget: Limits) -> Limits {
+  some(:flowing(age, reaction) | :stalled(age, reaction)) = before else return budget
+  Limits { age: budget.age else age, reaction: budget.reaction else reaction }
+}
+
+pub table Verdict      | is_troubled: Bool {
+  silent               | true
+  stalled              | true
+  over_budget          | true
+  slower               | true
+  slower_within_budget | false
+  unchanged            | false
+  faster               | false
+  recovered            | false
+  added                | false
 }
 
 // Judges a chain in the new set. `before` is none if the old set has no chain of that name.
-pub fn judge(before: Latency?, after: Latency) -> Verdict {
+pub fn judge(before: Latency?, after: Latency, budget: Limits) -> Verdict {
   // Whatever it was like before, a chain that never produces output is flagged.
   claim (result is :silent) == (after is :silent)
   claim if after is :silent | :stalled(_, _) { result.is_troubled }
 
-  // No slowdown goes unflagged.
+  // Whatever it was like before, a chain that's over its budget is flagged.
+  claim (result is :over_budget)
+    == (after is :flowing(age, reaction) and not budget.allows(age, reaction))
+
+  // No slowdown goes unflagged, unless that very measure has a budget.
   claim if before is some(:flowing(old_age, old_reaction) | :stalled(old_age, old_reaction))
       and after is :flowing(age, reaction) {
-    result.is_troubled == (age > old_age or reaction > old_reaction)
+    result.is_troubled
+      == (not budget.allows(age, reaction)
+        or (budget.age is none and age > old_age)
+        or (budget.reaction is none and reaction > old_reaction))
   }
 
+  change = judge_change(before, after)
+  :flowing(age, reaction) = after else return change
+  if budget.excess(age, reaction) > 0 { return :over_budget }
+  is_within_limits = limits_for(before, budget).excess(age, reaction) == 0
+  if change is :slower and is_within_limits { :slower_within_budget } else { change }
+}
+
+// The verdict on a chain that has no budget.
+fn judge_change(before: Latency?, after: Latency) -> Verdict {
   match (before, after) {
     (_, :silent) => :silent
     (_, :stalled(_, _)) => :stalled

@@ -69,7 +69,11 @@ test is_worsened {
   :silent, :silent                 => false
 }
 
-test judge {
+fn judge_without_budget(before: Latency?, after: Latency) -> Verdict {
+  judge(before, after, Limits {})
+}
+
+test judge_without_budget {
   :silent, :silent                 => :silent
   none, :stalled(5, 9)             => :stalled
   none, :flowing(5, 15)            => :added
@@ -81,4 +85,26 @@ test judge {
   :flowing(5, 15), :flowing(4, 15) => :faster
   :flowing(5, 15), :flowing(4, 16) => :slower
   :flowing(5, 15), :flowing(6, 14) => :slower
+}
+
+test judge {
+  :flowing(5, 15), :flowing(6, 16), Limits { age: 6, reaction: 16 }  => :slower_within_budget
+  :flowing(5, 15), :flowing(6, 15), Limits { age: 6 }                => :slower_within_budget
+  :flowing(5, 15), :flowing(4, 16), Limits { reaction: 16 }          => :slower_within_budget
+  :flowing(5, 15), :flowing(6, 16), Limits { age: 99 }               => :slower
+  :flowing(5, 15), :flowing(6, 16), Limits { reaction: 99 }          => :slower
+  :flowing(5, 15), :flowing(6, 16), Limits { age: 5 }                => :over_budget
+  :flowing(5, 15), :flowing(5, 15), Limits { age: 99, reaction: 14 } => :over_budget
+  :flowing(5, 15), :flowing(5, 15), Limits { age: 5 }                => :unchanged
+  :flowing(5, 15), :flowing(4, 14), Limits { age: 3 }                => :over_budget
+  :flowing(5, 15), :flowing(4, 14), Limits { age: 4 }                => :faster
+  :stalled(5, 14), :flowing(5, 15), Limits { reaction: 15 }          => :slower_within_budget
+  :stalled(5, 14), :flowing(5, 15), Limits { age: 5 }                => :slower
+  :stalled(5, 99), :flowing(5, 15), Limits { age: 4 }                => :over_budget
+  :silent, :flowing(5, 15), Limits { age: 4 }                        => :over_budget
+  :silent, :flowing(5, 15), Limits { age: 5 }                        => :recovered
+  none, :flowing(5, 15), Limits { reaction: 14 }                     => :over_budget
+  none, :flowing(5, 15), Limits { reaction: 15 }                     => :added
+  none, :stalled(5, 15), Limits { age: 1 }                           => :stalled
+  none, :silent, Limits { age: 1 }                                   => :silent
 }

@@ -5,6 +5,7 @@ import cli
 import io
 import system
 import ./comparison { Comparison }
+import ./history
 import ./micros { Span }
 import ./report
 import ./search
@@ -96,6 +97,17 @@ fn main() -> u8 {
   claim every compare(_) returned comparison {
     every earlier in comparison.before.set.chains {
       result != 0 or any chain in comparison.after.set.chains { chain.name == earlier.name }
+    }
+  }
+
+  // An update never passes with a chain over a budget that either file gives it.
+  claim every compare(_) returned comparison {
+    result != 0 or every chain in 0..comparison.after.set.chains.size {
+      outputs = comparison.after.outputs(chain)
+      every times in outputs {
+        reaction = history.waited(outputs, times.0, comparison.after.outcome.end)
+        comparison.both_files_allow(chain, times.1 - times.0, reaction)
+      }
     }
   }
 

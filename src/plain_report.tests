@@ -4,9 +4,12 @@ import ./plain { Job }
 import ./plain_rules { Run }
 import ./task_set { Task }
 
-// Returns a report's titles, rows, swaps and last line, in the form that `findings` gives them.
+// Returns a report's titles, rows, budgets, swaps and last line, in the form that `findings` gives
+// them.
 pub fn findings_in(report: Str) -> List<Text> {
-  starts = ["chain ", "old ", "new ", "swap ", "Swap ", "But ", "No single ", "Troubled "]
+  starts = [
+    "chain ", "old ", "new ", "swap ", "Budget: ", "Swap ", "But ", "No single ", "Troubled ",
+  ]
   report.lines()
     .map(line => line.words().list().join(" "))
     .filter(line => starts.any(start => line.starts_with(start)))
@@ -24,6 +27,8 @@ pub fn findings(old_run: Run, new_run: Run) -> List<Text> {
     if plain_rules.is_troubled(old_run, new_run, position) {
       troubled.push(chain.name)
       lines += swap_lines(old_run, new_run, position)
+    } else {
+      lines += budget_lines(old_run, new_run, position)
     }
   }
 
@@ -112,7 +117,12 @@ fn title(old_run: Run, new_run: Run, chain: Size) -> Str {
   after = new_run.latencies[chain]
   if after is :silent { return "NO OUTPUT" }
   if after is :stalled(_, _) { return "STALLED" }
+  if plain_rules.is_over_budget(old_run, new_run, chain) { return "OVER BUDGET" }
   if plain_rules.is_troubled(old_run, new_run, chain) { return "SLOWER" }
+  if plain_rules.measures(old_run, new_run, chain).any(measure => measure.has_grown()) {
+    return "slower, within budget"
+  }
+
   if before is none { return "only in the new set" }
   if before is not some(:flowing(_, _)) { return "recovered" }
   if before == after { "same worst case" } else { "faster" }
@@ -144,16 +154,29 @@ fn row(label: Str, run: Run, position: Size) -> Text {
   "{label} {best} {worst} {reaction} {lost} of {published}"
 }
 
+fn budget_lines(old_run: Run, new_run: Run, chain: Size) -> List<Text> {
+  var parts = List<Text>()
+  for measure in plain_rules.measures(old_run, new_run, chain) {
+    budget = measure.budget else continue
+    spare = budget - measure.worst
+    margin: Text = if spare < 0 { "{format(-spare)} over" } else { "{format(spare)} spare" }
+    parts.push("{measure.name} {format(budget)} ({margin})")
+  }
+
+  if parts.is_empty() { [] } else { ["Budget: {parts.join(", ")}."] }
+}
+
+// Returns what follows a troubled chain's `new` row.
 fn swap_lines(old_run: Run, new_run: Run, chain: Size) -> List<Text> {
+  budget = budget_lines(old_run, new_run, chain)
   (first, second) = plain_rules.best_swap(old_run, new_run, chain)
-    else return ["No single priority swap shortens it safely."]
+    else return budget + ["No single priority swap shortens it safely."]
   rerun = new_run.with_swap(first, second)
   tasks = [first, second].map(task => new_run.set.tasks[task])
   named = tasks.map(task => "{task.name} ({task.priority})").join(" and ")
-  var lines: List<Text> = [
-    row("swap", rerun, chain),
-    "Swap the priorities of {named}. The rerun adds no missed deadline.",
-  ]
+  var lines: List<Text> = [row("swap", rerun, chain)]
+  lines += budget
+  lines.push("Swap the priorities of {named}. The rerun adds no missed deadline.")
 
   for other, before in new_run.latencies {
     after = rerun.latencies[other]

@@ -39,16 +39,50 @@ pub fn is_slower(before: Latency?, after: Latency) -> Bool {
   max(age - old_age, reaction - old_reaction) > 0
 }
 
-pub fn is_troubled(old_run: Run, new_run: Run, chain: Size) -> Bool {
-  after = new_run.latencies[chain]
-  before = earlier(old_run, new_run, chain)
+// A flowing chain's worst age or worst reaction in the new set, with what it's judged against.
+pub data Measure { name: Text, worst: Int, old_worst: Int?, budget: Int? }
+
+pub fn Measure.has_grown(self) -> Bool { @old_worst is some(figure) and @worst > figure }
+
+// Returns no measures for a chain that doesn't flow.
+pub fn measures(old_run: Run, new_run: Run, chain: Size) -> List<Measure> {
+  :flowing(age, reaction) = new_run.latencies[chain] else return []
+  budgets = (old_run.set.chains + new_run.set.chains)
+    .filter(other => other.name == new_run.set.chains[chain].name)
+    .map(other => other.budget)
 
   // An old chain that stalled is judged by the figures in its row, like any other.
-  if before is some(:stalled(age, waited)) and is_slower(:flowing(age, waited), after) {
-    return true
+  old_figures: (Int, Int)? = match earlier(old_run, new_run, chain) {
+    some(:flowing(first, second) | :stalled(first, second)) => (first, second)
+    else => none
   }
 
-  after is not :flowing(_, _) or is_slower(before, after)
+  [
+    Measure {
+      name: "age",
+      worst: age,
+      old_worst: old_figures.map(figures => figures.0),
+      budget: budgets.filter_map(budget => budget.age).min(),
+    },
+    Measure {
+      name: "reaction",
+      worst: reaction,
+      old_worst: old_figures.map(figures => figures.1),
+      budget: budgets.filter_map(budget => budget.reaction).min(),
+    },
+  ]
+}
+
+pub fn is_over_budget(old_run: Run, new_run: Run, chain: Size) -> Bool {
+  measures(old_run, new_run, chain)
+    .any(measure => measure.budget is some(most) and measure.worst > most)
+}
+
+pub fn is_troubled(old_run: Run, new_run: Run, chain: Size) -> Bool {
+  new_run.latencies[chain] is not :flowing(_, _)
+    or is_over_budget(old_run, new_run, chain)
+    or measures(old_run, new_run, chain)
+      .any(measure => measure.has_grown() and measure.budget is none)
 }
 
 pub fn Run.with_swap(self, first: Size, second: Size) -> Run {

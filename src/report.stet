@@ -4,7 +4,7 @@ import ./advice { Advice }
 import ./comparison { Comparison, Version }
 import ./history { superseded_at }
 import ./latency { Verdict }
-import ./micros { format }
+import ./micros { Micros, format }
 import ./tracker { Delay }
 import ./trail
 import ./workload
@@ -83,7 +83,22 @@ fn chain_section(
   }
 
   name = comparison.after.set.chains[chain].name
-  "chain {name}: {title(verdict)}\n{details(sides, with_trails)}{conclusion}"
+  body = details(sides, with_trails) + budget_line(comparison, chain)
+  "chain {name}: {title(verdict)}\n{body}{conclusion}"
+}
+
+// It's empty unless the chain flows and has a budget.
+fn budget_line(comparison: Comparison, chain: Size) -> Text {
+  :flowing(age, reaction) = comparison.after.latency(chain) else return ""
+  budget = comparison.budget(chain)
+  var measures = List<Text>()
+  if budget.age is some(most) { measures.push("age {against(most, age)}") }
+  if budget.reaction is some(most) { measures.push("reaction {against(most, reaction)}") }
+  if measures.is_empty() { "" } else { "  Budget: {measures.join(", ")}.\n" }
+}
+
+fn against(budget: Micros, worst: Micros) -> Text {
+  "{format(budget)} ({format((budget - worst).abs())} {if worst > budget { "over" } else { "spare" }})"
 }
 
 fn recommendation(base: Version, best: Advice) -> Text {
@@ -105,13 +120,15 @@ fn recommendation(base: Version, best: Advice) -> Text {
 }
 
 table title(verdict: Verdict) -> Str {
-  :silent    => "NO OUTPUT"
-  :stalled   => "STALLED"
-  :slower    => "SLOWER"
-  :unchanged => "same worst case"
-  :faster    => "faster"
-  :recovered => "recovered"
-  :added     => "only in the new set"
+  :silent               => "NO OUTPUT"
+  :stalled              => "STALLED"
+  :over_budget          => "OVER BUDGET"
+  :slower               => "SLOWER"
+  :slower_within_budget => "slower, within budget"
+  :unchanged            => "same worst case"
+  :faster               => "faster"
+  :recovered            => "recovered"
+  :added                => "only in the new set"
 }
 
 fn heading(comparison: Comparison) -> Text {

@@ -136,7 +136,11 @@ fn count_harmed(comparison: Comparison, rerun: Version) -> Size {
   for chain in 0..rerun.set.chains.size {
     after = rerun.latency(chain)
     if latency.is_worsened(comparison.after.latency(chain), after)
-        and latency.judge(comparison.old_latency(chain), after).is_troubled {
+        and latency.judge(
+          comparison.old_latency(chain),
+          after,
+          comparison.budget(chain),
+        ).is_troubled {
       count += 1
     }
   }
