@@ -761,3 +761,34 @@ test "the longest budget gives an exact margin" with scenarios {
     expect_line(result, 0, "  Budget: reaction 1000000000000ms (999999999985ms spare).")
   })
 }
+
+test "a swap that meets the budget beats one with a shorter reaction" with scenarios {
+  old_text = """
+    task pedal period=20ms run=1ms priority=3 writes=position
+    task torque period=5ms run=2ms priority=4 reads=position writes=request
+    task motor period=10ms run=1ms priority=2 reads=request
+    task log period=20ms run=2ms priority=1
+    chain drive: pedal -> torque -> motor
+    """
+  new_text = "{old_text}\nbudget drive age=11ms"
+  report = """
+    Ran each task set for 130ms.
+    old: load 65.0%, no deadline missed
+    new: load 65.0%, no deadline missed
+
+    chain drive: OVER BUDGET
+      pedal -> torque -> motor
+            best age  worst age  worst reaction  overwritten unread
+      old       11ms       22ms            31ms              0 of 7
+      new       11ms       22ms            31ms              0 of 7
+      swap       6ms       11ms            26ms              0 of 7
+      Budget: age 11ms (11ms over).
+      Swap the priorities of motor (2) and log (1). The rerun adds no missed deadline.
+
+    Troubled chains: drive
+
+    """
+  with_tool(() => {
+    expect run_on(old_text, new_text) == CommandResult { exit_code: 1, stdout: report }
+  })
+}

@@ -116,7 +116,7 @@ pub fn may_recommend(base: Run, rerun: Run, chain: Size) -> Bool {
 pub fn best_swap(old_run: Run, new_run: Run, chain: Size) -> (Int, Int)? {
   if not is_troubled(old_run, new_run, chain) { return none }
   tasks = new_run.set.tasks
-  var ranked = List<((Int, Int, Int, Int), (Int, Int))>()
+  var ranked = List<((Int, Bool, Int, Int, Int), (Int, Int))>()
   for second in 0..tasks.size {
     for first in 0..second {
       rerun = new_run.with_swap(first, second)
@@ -130,7 +130,10 @@ pub fn best_swap(old_run: Run, new_run: Run, chain: Size) -> (Int, Int)? {
       }
 
       priorities = [tasks[first].priority, tasks[second].priority].sorted()
-      ranked.push(((harmed, reaction, age, priorities[1] - priorities[0]), (first, second)))
+      is_over = is_over_budget(old_run, rerun, chain)
+      ranked.push(
+        ((harmed, is_over, reaction, age, priorities[1] - priorities[0]), (first, second))
+      )
     }
   }
 

@@ -7,6 +7,7 @@ import ./latency
 // Candidates are compared field by field, and the least is best.
 data Candidate {
   chains_harmed: Size,  // Other chains that get slower, and are troubled afterward.
+  is_over_budget: Bool,
   reaction: Int,
   age: Int,
   distance: i128,  // Between the two priorities, so that the smaller change wins a tie.
@@ -119,6 +120,7 @@ fn try_swap(comparison: Comparison, troubled: [Size], swap: Swap) -> List<Candid
     if latency.is_shortened(base.latency(chain), after) and after is :flowing(age, reaction) {
       found[chain] = Candidate {
         chains_harmed,
+        is_over_budget: comparison.budget(chain).excess(age, reaction) > 0,
         reaction,
         age,
         distance,

@@ -68,6 +68,24 @@ test "slowing another chain doesn't count against a swap, unless that leaves it 
   expect swaps_for(old_text, new_text) == [Swap { first: 0, second: 3 }, none]
 }
 
+test "another chain's budget decides whether slowing it counts against a swap" {
+  new_text = """
+    task big   period=20us run=5us priority=4 reads=x
+    task small period=20us run=1us priority=3
+    task a     period=20us run=1us priority=9 deadline=1us writes=x
+    task b     period=20us run=1us priority=2 reads=x
+    chain c: a -> b
+    chain other: a -> big
+    budget c age=2us
+    """
+
+  // Only swapping big and b meets c's budget, and that takes the other's age from 6us to 8us.
+  expect swaps_for(new_text, "{new_text}\nbudget other age=8us reaction=28us")
+    == [Swap { first: 0, second: 3 }, none]
+  expect swaps_for(new_text, "{new_text}\nbudget other age=7us reaction=28us")
+    == [Swap { first: 1, second: 3 }, none]
+}
+
 test "of two swaps that do as well, the one with the closer priorities wins" {
   text = """
     task a    period=20us run=1us priority=9 deadline=1us writes=x
@@ -167,7 +185,9 @@ test "it finds a swap that's as good as the best of all that can be approved" (s
 }
 
 test "it picks the very swap that the plain rules rank first" (seed: u64) {
-  comparison = shuffled_update(seed)
+  update = shuffled_update(seed)
+  comparison =
+    each(update, Comparison(update.before.set, samples.with_budgets(update.after.set, seed), 150))
   old_run = Run(comparison.before.set, 150)
   new_run = Run(comparison.after.set, 150)
   for chain, found in best_swaps(comparison) {
