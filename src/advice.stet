@@ -33,6 +33,11 @@ pub fn Swap.apply(self, set: TaskSet) -> TaskSet {
   swapped
 }
 
+// How far apart the two priorities are.
+pub fn Swap.distance(self, set: TaskSet) -> i128 {
+  (i128(set.tasks[@first].priority) - set.tasks[@second].priority).abs()
+}
+
 // Reruns the set with the swap, and approves it if that shortens the chain and does no harm.
 pub fn approve(base: Version, chain: Size, swap: Swap) -> Advice? {
   // The rerun is of this very swap, and is as long as the run that it's compared with.

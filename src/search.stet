@@ -101,19 +101,7 @@ fn try_swap(comparison: Comparison, troubled: [Size], swap: Swap) -> List<Candid
 
   base = comparison.after
   var found: List<Candidate?> = List.filled(base.set.chains.size, none)
-  distance =
-    (i128(base.set.tasks[swap.first].priority) - base.set.tasks[swap.second].priority).abs()
-  if distance == 0 { return found }
-
-  // Most swaps that are far apart make a job late at once, so their reruns are short.
-  rerun = Version.watched(swap.apply(base.set), base.outcome.end, (task, job) => {
-    if not base.outcome.missed[task].has(job) { fail NewMiss {} }
-  }) catch _ {
-    return found
-  }
-
-  if advice.adds_a_miss(base, rerun) or advice.stops_a_chain(base, rerun) { return found }
-
+  rerun = harmless_rerun(base, swap) else return found
   chains_harmed = count_harmed(comparison, rerun)
   for chain in troubled {
     after = rerun.latency(chain)
@@ -123,7 +111,7 @@ fn try_swap(comparison: Comparison, troubled: [Size], swap: Swap) -> List<Candid
         is_over_budget: comparison.budget(chain).excess(age, reaction) > 0,
         reaction,
         age,
-        distance,
+        distance: swap.distance(base.set),
         first: swap.first,
         second: swap.second,
       }
@@ -133,18 +121,29 @@ fn try_swap(comparison: Comparison, troubled: [Size], swap: Swap) -> List<Candid
   found
 }
 
+// It's none if the swap can't be approved for any chain, since it changes nothing, makes a job late
+// or stops a chain.
+pub fn harmless_rerun(base: Version, swap: Swap) -> Version? {
+  if swap.distance(base.set) == 0 { return none }
+
+  // Most swaps that are far apart make a job late at once, so their reruns are short.
+  rerun = Version.watched(swap.apply(base.set), base.outcome.end, (task, job) => {
+    if not base.outcome.missed[task].has(job) { fail NewMiss {} }
+  }) catch _ {
+    return none
+  }
+
+  if advice.adds_a_miss(base, rerun) or advice.stops_a_chain(base, rerun) { return none }
+  rerun
+}
+
 fn count_harmed(comparison: Comparison, rerun: Version) -> Size {
   var count: Size = 0
   for chain in 0..rerun.set.chains.size {
     after = rerun.latency(chain)
-    if latency.is_worsened(comparison.after.latency(chain), after)
-        and latency.judge(
-          comparison.old_latency(chain),
-          after,
-          comparison.budget(chain),
-        ).is_troubled {
-      count += 1
-    }
+    if not latency.is_worsened(comparison.after.latency(chain), after) { continue }
+    verdict = latency.judge(comparison.old_latency(chain), after, comparison.budget(chain))
+    if verdict.is_troubled { count += 1 }
   }
 
   count
