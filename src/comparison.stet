@@ -94,6 +94,10 @@ pub fn Comparison.budget(self, chain: Size) -> Limits {
   own.tighter(@before.set.chains[earlier].budget)
 }
 
+pub fn Comparison.limits(self, chain: Size) -> Limits {
+  latency.limits_for(@old_latency(chain), @budget(chain))
+}
+
 // True if neither file's budget for the chain rules these figures out.
 pub spec fn Comparison.both_files_allow(self, chain: Size, age: Int, reaction: Int) -> Bool {
   require chain < @after.set.chains.size

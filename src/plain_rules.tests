@@ -1,5 +1,5 @@
-// The rules for verdicts and swaps, written from README.md and NOTES.md on top of the plain model.
-// They call none of the code that they check.
+// The rules for verdicts, swaps and plans, written from README.md and NOTES.md on top of the plain
+// model. They call none of the code that they check.
 import ./latency { Latency }
 import ./plain
 import ./task_set { TaskSet }
@@ -138,4 +138,51 @@ pub fn best_swap(old_run: Run, new_run: Run, chain: Size) -> (Int, Int)? {
   }
 
   (try ranked.min()).1
+}
+
+// It's 0 for a chain that doesn't flow.
+fn excess(old_run: Run, new_run: Run, chain: Size) -> Int {
+  measures(old_run, new_run, chain).sum(measure => {
+    limit = measure.budget else measure.old_worst else return 0
+    max(measure.worst - limit, 0)
+  })
+}
+
+fn Run.flows(self, chain: Size) -> Bool { @latencies[chain] is :flowing(_, _) }
+
+// Returns the two tasks of a plan's next step, by rerunning every pair in full.
+fn next_step(old_run: Run, so_far: Run) -> (Int, Int)? {
+  tasks = so_far.set.tasks
+  chains = List.filled_by(so_far.set.chains.size, chain => Size(chain))
+  var ranked = List<((Int, Int, Int), (Int, Int))>()
+  for second in 0..tasks.size {
+    for first in 0..second {
+      rerun = so_far.with_swap(first, second)
+      is_approved = chains.any(
+        chain => is_troubled(old_run, so_far, chain) and may_recommend(so_far, rerun, chain)
+      )
+      before = chains.map(chain => excess(old_run, so_far, chain))
+      after = chains.map(chain => excess(old_run, rerun, chain))
+      raises = chains.any(chain => so_far.flows(chain) and after[chain] > before[chain])
+      revives = chains.any(chain => rerun.flows(chain) and not so_far.flows(chain))
+      if is_approved and not raises and (revives or after.sum() < before.sum()) {
+        stopped = chains.count(chain => not rerun.flows(chain))
+        distance = (tasks[first].priority - tasks[second].priority).abs()
+        ranked.push(((stopped, after.sum(), distance), (first, second)))
+      }
+    }
+  }
+
+  (try ranked.min()).1
+}
+
+// Returns the two tasks of each step, and the run of the final set.
+pub fn plan(old_run: Run, new_run: Run) -> (List<(Int, Int)>, Run) {
+  var steps = List<(Int, Int)>(), so_far = copy new_run
+  while next_step(old_run, so_far) is some((first, second)) {
+    steps.push((first, second))
+    so_far = so_far.with_swap(first, second)
+  }
+
+  (steps, so_far)
 }

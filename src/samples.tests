@@ -1,5 +1,6 @@
 // Task sets for the tests.
 import random
+import ./task_file
 import ./task_set { Chain, Task, TaskSet }
 
 // Makes a small set, with times of a few microseconds. Across seeds, it has tied priorities,
@@ -79,6 +80,39 @@ pub fn drifting_set(seed: u64) -> TaskSet {
   }
 
   set
+}
+
+// Makes a lightly loaded set with several chains, where few swaps make a job late. So its plans
+// often have several steps, and its chains compete for them.
+pub fn roomy_set(seed: u64) -> TaskSet {
+  var rng = random.new(seed)
+  count = 4 + rng.below(4)
+  tasks = List.filled_by(count, position => Task {
+    name: "t{position}",
+    period: [12, 12, 24][rng.below(3)],
+    run: 1 + rng.below(2),
+    priority: count - position,
+    offset: if rng.chance(0.7) { 0 } else { rng.below(6) },
+    deadline: 24,
+    reads: List.filled_by(count, other => "b{other}"),
+    writes: if rng.chance(0.9) { ["b{position}"] } else { ["b{position}", "b{rng.below(count)}"] },
+  })
+
+  chains = List.filled_by(1 + rng.below(4), position => Chain {
+    name: "c{position}",
+    tasks: List.filled_by(2 + rng.below(3), _ => Size(rng.below(count))).sorted(),
+  })
+
+  TaskSet { tasks, chains }
+}
+
+// A set of 18 tasks, in which pedal and motor have the top two priorities.
+pub fn crowd(pedal: Size, motor: Size, is_backward: Bool) -> TaskSet {
+  var lines: List<Text> = List.filled_by(18, at => "task t{at} period=100us run=1us priority={at}")
+  (first, second) = if is_backward { (20, 21) } else { (21, 20) }
+  lines[pedal] = "task pedal period=100us run=10us priority={first} writes=p"
+  lines[motor] = "task motor period=100us run=10us priority={second} reads=p"
+  task_file.parse("{lines.join("\n")}\nchain drive: pedal -> motor")
 }
 
 // Changes a set as an update might. Priorities move, a run time may change, and the chains may be

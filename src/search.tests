@@ -1,6 +1,6 @@
 import ./plain
 import ./plain_rules { Run }
-import ./samples
+import ./samples { crowd }
 import ./task_file
 import ./task_set { TaskSet }
 
@@ -98,15 +98,6 @@ test "of two swaps that do as well, the one with the closer priorities wins" {
   // Any swap that puts b above hog does as well as another.
   expect swaps_for(in_order, text.replace("IDLE", "6")) == [Swap { first: 1, second: 3 }]
   expect swaps_for(in_order, text.replace("IDLE", "2")) == [Swap { first: 1, second: 3 }]
-}
-
-// A set of 18 tasks, in which pedal and motor have the top two priorities.
-fn crowd(pedal: Size, motor: Size, is_backward: Bool) -> TaskSet {
-  var lines: List<Text> = List.filled_by(18, at => "task t{at} period=100us run=1us priority={at}")
-  (first, second) = if is_backward { (20, 21) } else { (21, 20) }
-  lines[pedal] = "task pedal period=100us run=10us priority={first} writes=p"
-  lines[motor] = "task motor period=100us run=10us priority={second} reads=p"
-  task_file.parse("{lines.join("\n")}\nchain drive: pedal -> motor")
 }
 
 test "it finds the best swap, wherever its two tasks are listed" {

@@ -1,0 +1,78 @@
+import ./plain_rules { Run }
+import ./samples
+import ./task_file
+
+fn plan_for(old_text: Str, new_text: Str) -> Plan {
+  Plan(Comparison(task_file.parse(old_text), task_file.parse(new_text), 300))
+}
+
+fn pairs(plan: Plan) -> List<(Int, Int)> {
+  plan.swaps.map(swap => (Int(swap.first), Int(swap.second)))
+}
+
+const in_order = """
+  task a period=10us run=1us priority=2 writes=x
+  task b period=10us run=1us priority=1 reads=x
+  chain c: a -> b
+  """
+
+const backward = in_order.replace("priority=1", "priority=3")
+
+test "a chain that isn't troubled gets no step, even if one would help" {
+  expect pairs(plan_for(in_order, backward)) == [(0, 1)]
+  expect pairs(plan_for(backward, backward)) == []
+  expect pairs(plan_for(in_order, "{backward}\nbudget c age=10us reaction=20us")) == []
+}
+
+test "a step has to lower the excess, and not just shorten the chain" {
+  // Putting a above the hog takes its reaction from 15us to 12us, and leaves its age at 2us.
+  text = """
+    task a   period=10us run=2us priority=1
+    task hog period=20us run=3us priority=2
+    chain c: a
+    """
+  expect pairs(plan_for(text, "{text}\nbudget c age=1us reaction=14us")) == [(0, 1)]
+  expect pairs(plan_for(text, "{text}\nbudget c age=1us reaction=15us")) == []
+}
+
+test "a step can't raise another chain's excess, however much it gains" {
+  both_ways = """
+    task a period=10us run=1us priority=1 reads=y writes=x
+    task b period=10us run=1us priority=2 reads=x writes=y
+    chain c: a -> b
+    chain twin: a -> b
+    chain back: b -> a
+    budget c age=2us
+    budget twin age=2us
+    """
+  expect pairs(plan_for(both_ways, "{both_ways}\nbudget back age=10us reaction=20us")) == [(0, 1)]
+  expect pairs(plan_for(both_ways, "{both_ways}\nbudget back age=10us reaction=19us")) == []
+}
+
+test "a step may make a chain flow, though it's then over its budget" {
+  drowned = "{in_order}\ntask w period=10us run=1us priority=2 writes=x\nbudget c age=1us"
+  plan = plan_for(in_order, drowned)
+  expect Comparison(plan.rerun.before.set, task_file.parse(drowned), 300).verdict(0) == :silent
+  expect plan.rerun.verdict(0) == :over_budget
+}
+
+test "it finds the best step, wherever its two tasks are listed" {
+  for second in 0..18 {
+    for first in 0..second {
+      comparison =
+        Comparison(samples.crowd(first, second, false), samples.crowd(first, second, true), 300)
+      expect pairs(Plan(comparison)) == [(first, second)]
+    }
+  }
+}
+
+test "it takes the very steps that the plain rules do" (seed: u64, update: u64, length: u8) {
+  end = Int(length) + 1
+  set = each(samples.random_set(seed), samples.roomy_set(seed))
+  old_set = samples.with_budgets(set, seed)
+  new_set = samples.random_update(each(set, samples.with_budgets(set, update)), update)
+  (steps, last_run) = plain_rules.plan(Run(old_set, end), Run(new_set, end))
+  plan = Plan(Comparison(old_set, new_set, end))
+  expect pairs(plan) == steps
+  expect plan.rerun.after.set == last_run.set
+}
