@@ -7,6 +7,7 @@ import system
 import ./comparison { Comparison }
 import ./history
 import ./micros { Span }
+import ./plan { Plan }
 import ./report
 import ./search
 import ./task_file
@@ -17,14 +18,17 @@ import ./workload
 const max_default_jobs = 100_000_000
 
 // Shows how a software update changes the data age and reaction time of chains of periodic tasks.
+// A line in either file such as "budget drive age=10ms reaction=25ms" caps a chain's worst case.
+// A chain may get slower within a budget, and is troubled if it's over one.
 // Exits with 1 if the new set troubles or drops a chain, misses a deadline or is overloaded.
 data Options {
   old_file: cli.File,  // the task set before the update
   new_file: cli.File,  // the task set after it
   length: Text?,       // how long to run, such as 500ms (default: three whole schedule cycles)
   no_swaps: Bool,      // don't try priority swaps, each of which takes a rerun
+  plan: Bool,          // find swaps that work together, in place of the single ones
   trace: Bool,         // list the reads and writes behind every age
-}
+} where not (plan and no_swaps), "--plan can't be used with --no-swaps"
 
 Options is cli.Cli { old_file as "OLD", new_file as "NEW", length as "--for TIME" }
 
@@ -80,6 +84,11 @@ fn compare(options: Options) -> Comparison {
   Comparison(old_set, new_set, end)
 }
 
+fn try_swaps(options: Options, comparison: Comparison) -> report.Swaps {
+  if options.no_swaps { return :not_tried }
+  if options.plan { :planned(Plan(comparison)) } else { :single(search.best_swaps(comparison)) }
+}
+
 fn main() -> u8 {
   // Unless the report was lost, the exit code says whether there's trouble.
   claim every compare(_) returned comparison {
@@ -125,7 +134,7 @@ fn main() -> u8 {
     return io.report(2, "how-old: {system.unquoted_line(e.message)}")
   }
 
-  swaps = if options.no_swaps { none } else { some(search.best_swaps(comparison)) }
+  swaps = try_swaps(options, comparison)
   io.with_stdout(add => add(report.text(comparison, swaps, options.trace))) catch e {
     return io.report(3, "how-old: the report is incomplete: {e}")
   }

@@ -792,3 +792,208 @@ test "a swap that meets the budget beats one with a shorter reaction" with scena
     expect run_on(old_text, new_text) == CommandResult { exit_code: 1, stdout: report }
   })
 }
+
+test "a plan with no steps adds no rows, and names all that's still troubled" with scenarios {
+  old_text = """
+    task pedal period=10ms run=1ms priority=3 writes=position
+    task motor period=10ms run=1ms priority=2 reads=position
+    task lamp period=10ms run=1ms priority=1 reads=position
+    chain drive: pedal -> motor
+    chain light: pedal -> lamp
+    chain sense: pedal
+    budget drive age=5ms
+    budget light age=5ms
+    budget sense age=5ms
+    """
+  new_text = """
+    task pedal period=10ms run=1ms priority=3 writes=position
+    task motor period=10ms run=1.5ms priority=2 reads=position
+    task lamp period=10ms run=1ms priority=1 reads=positon
+    chain drive: pedal -> motor
+    chain light: pedal -> lamp
+    """
+  report = """
+    Ran each task set for 70ms.
+    old: load 30.0%, no deadline missed
+    new: load 35.0%, no deadline missed
+
+    chain drive: SLOWER
+      pedal -> motor
+           best age  worst age  worst reaction  overwritten unread
+      old       2ms        2ms            12ms              0 of 7
+      new     2.5ms      2.5ms          12.5ms              0 of 7
+      Budget: age 5ms (2.5ms spare).
+
+    chain light: NO OUTPUT
+      pedal -> lamp
+           best age  worst age  worst reaction  overwritten unread
+      old       3ms        3ms            13ms              0 of 7
+      new         -          -               -              0 of 0
+      new: no output, since lamp reads no buffer that pedal writes
+
+    chain sense: DROPPED
+      pedal
+           best age  worst age  worst reaction  overwritten unread
+      old       1ms        1ms            11ms              0 of 7
+
+    Plan:
+      No swaps.
+      Still troubled: drive, light, sense
+
+    Troubled chains: drive, light, sense
+
+    """
+  with_tool(() => {
+    expect run_on(old_text, new_text, "--plan") == CommandResult { exit_code: 1, stdout: report }
+  })
+}
+
+const drive_and_stop = """
+  task pedal period=20ms run=1ms priority=1 writes=position
+  task torque period=20ms run=1ms priority=2 reads=position writes=request
+  task motor period=20ms run=3ms priority=4 reads=request
+  task radar period=20ms run=3ms priority=3 writes=range
+  task brake period=10ms run=2ms priority=5 reads=range
+  chain drive: pedal -> torque -> motor
+  chain stop: radar -> brake
+
+  """
+
+test "a plan stops short if a further step would trouble another chain" with scenarios {
+  new_text = "{drive_and_stop}budget drive age=7ms\n"
+  report = """
+    Ran each task set for 180ms.
+    old: load 60.0%, no deadline missed
+    new: load 60.0%, no deadline missed
+
+    chain drive: OVER BUDGET
+      pedal -> torque -> motor
+            best age  worst age  worst reaction  overwritten unread
+      old       36ms       36ms            56ms              0 of 9
+      new       36ms       36ms            56ms              0 of 9
+      plan      15ms       15ms            35ms              0 of 9
+      Budget: age 7ms (29ms over).
+
+    chain stop: same worst case
+      radar -> brake
+            best age  worst age  worst reaction  overwritten unread
+      old        7ms       17ms            27ms              0 of 9
+      new        7ms       17ms            27ms              0 of 9
+      plan       5ms        8ms            25ms              0 of 9
+
+    Plan:
+      1. Swap the priorities of torque (2) and brake (5).
+      Still troubled: drive
+
+    Troubled chains: drive
+
+    """
+  with_tool(() => {
+    expect run_on(drive_and_stop, new_text, "--plan")
+      == CommandResult { exit_code: 1, stdout: report }
+  })
+}
+
+test "a plan may spend another chain's spare budget" with scenarios {
+  new_text = "{drive_and_stop}budget drive age=7ms\nbudget stop age=20ms reaction=35ms\n"
+  report = """
+    Ran each task set for 180ms.
+    old: load 60.0%, no deadline missed
+    new: load 60.0%, no deadline missed
+
+    chain drive: OVER BUDGET
+      pedal -> torque -> motor
+            best age  worst age  worst reaction  overwritten unread
+      old       36ms       36ms            56ms              0 of 9
+      new       36ms       36ms            56ms              0 of 9
+      plan       5ms        5ms            25ms              0 of 9
+      Budget: age 7ms (29ms over).
+
+    chain stop: same worst case
+      radar -> brake
+            best age  worst age  worst reaction  overwritten unread
+      old        7ms       17ms            27ms              0 of 9
+      new        7ms       17ms            27ms              0 of 9
+      plan      10ms       20ms            30ms              0 of 9
+      Budget: age 20ms (3ms spare), reaction 35ms (8ms spare).
+
+    Plan:
+      1. Swap the priorities of pedal (1) and motor (4).
+      2. Swap the priorities of pedal (4) and radar (3).
+      Still troubled: none
+
+    Troubled chains: drive
+
+    """
+  with_tool(() => {
+    expect run_on(drive_and_stop, new_text, "--plan")
+      == CommandResult { exit_code: 1, stdout: report }
+  })
+}
+
+test "a plan turns a backward chain around in two steps" with scenarios {
+  old_text = """
+    task pedal period=10ms run=1ms priority=5 writes=position
+    task filter period=10ms run=1ms priority=4 reads=position writes=smooth
+    task torque period=10ms run=1ms priority=3 reads=smooth writes=request
+    task traction period=10ms run=1ms priority=2 reads=request writes=safe
+    task motor period=10ms run=1ms priority=1 reads=safe
+    chain drive: pedal -> filter -> torque -> traction -> motor
+    """
+  new_text = """
+    task pedal period=10ms run=1ms priority=1 writes=position
+    task filter period=10ms run=1ms priority=2 reads=position writes=smooth
+    task torque period=10ms run=1ms priority=3 reads=smooth writes=request
+    task traction period=10ms run=1ms priority=4 reads=request writes=safe
+    task motor period=10ms run=1ms priority=5 reads=safe
+    chain drive: pedal -> filter -> torque -> traction -> motor
+    """
+  report = """
+    Ran each task set for 130ms.
+    old: load 50.0%, no deadline missed
+    new: load 50.0%, no deadline missed
+
+    chain drive: SLOWER
+      pedal -> filter -> torque -> traction -> motor
+            best age  worst age  worst reaction  overwritten unread
+      old        5ms        5ms            15ms             0 of 13
+      new       37ms       37ms            47ms             0 of 13
+      plan       5ms        5ms            15ms             0 of 13
+
+    Plan:
+      1. Swap the priorities of filter (2) and traction (4).
+      2. Swap the priorities of pedal (1) and motor (5).
+      Still troubled: none
+
+    Troubled chains: drive
+
+    """
+  with_tool(() => {
+    expect run_on(old_text, new_text, "--plan") == CommandResult { exit_code: 1, stdout: report }
+  })
+}
+
+test "there's a plan section even if all is well" with scenarios {
+  with_tool(() => {
+    result = run_on(pair, pair, "--plan")
+    expect result.stdout.ends_with(
+      "0 of 7\n\nPlan:\n  No swaps.\n  Still troubled: none\n\nTroubled chains: none\n"
+    )
+    expect result.exit_code == 0
+  })
+}
+
+test "--plan is refused with --no-swaps" with scenarios {
+  with_tool(() => {
+    result = run_on(pair, backward, each("--plan --no-swaps", "--no-swaps --plan"))
+    expect result.exit_code == 2 and result.stdout == ""
+    expect result.stderr.contains("--plan can't be used with --no-swaps")
+  })
+}
+
+test "--help covers budgets and plans" with scenarios {
+  with_tool(() => {
+    help = run_command("--help").stdout
+    expect help.contains("budget drive age=10ms reaction=25ms") and help.contains("--plan")
+  })
+}

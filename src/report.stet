@@ -1,10 +1,12 @@
 // Writes a comparison for a person to read.
 import unicode
-import ./advice { Advice }
+import ./advice { Advice, Swap }
 import ./comparison { Comparison, Version }
 import ./history { superseded_at }
 import ./latency { Verdict }
 import ./micros { Micros, format }
+import ./plan { Plan }
+import ./task_set { TaskSet }
 import ./tracker { Delay }
 import ./trail
 import ./workload
@@ -12,8 +14,13 @@ import ./workload
 // A chain as one version ran it.
 type Side { label: Text, version: read Version, chain: Size }
 
-// `swaps` has an item for each chain of the new set, or is none if no swaps were tried.
-pub fn text(comparison: Comparison, swaps: List<Advice?>?, with_trails: Bool) -> Text {
+// What was found by trying swaps.
+pub type Swaps =
+  | not_tried
+  | single(List<Advice?>)  // There's an item for each chain of the new set.
+  | planned(Plan)
+
+pub fn text(comparison: Comparison, swaps: Swaps, with_trails: Bool) -> Text {
   // Every chain with no output is flagged by name.
   claim every chain in 0..comparison.after.set.chains.size {
     flags_if_silent(result, comparison, chain)
@@ -27,7 +34,6 @@ pub fn text(comparison: Comparison, swaps: List<Advice?>?, with_trails: Bool) ->
     sections.push(chain_section(comparison, position, swaps, with_trails))
   }
 
-  var names = comparison.troubled_chains().map(chain => comparison.after.set.chains[chain].name)
   for chain in comparison.dropped_chains() {
     invariant every done in 0..comparison.after.set.chains.size {
       flags_if_silent(sections[done + 1], comparison, done)
@@ -36,12 +42,29 @@ pub fn text(comparison: Comparison, swaps: List<Advice?>?, with_trails: Bool) ->
     name = comparison.before.set.chains[chain].name
     side = Side { label: "old", version: comparison.before, chain }
     sections.push("chain {name}: DROPPED\n{details([side], with_trails)}")
-    names.push(name)
   }
 
-  sections.push("Troubled chains: {if names.is_empty() { "none" } else { names.join(", ") }}\n")
+  if swaps is :planned(plan) { sections.push(plan_section(comparison.after.set, plan)) }
+  sections.push("Troubled chains: {troubled_names(comparison)}\n")
 
   sections.join("\n")
+}
+
+fn troubled_names(comparison: Comparison) -> Text {
+  names = comparison.troubled_chains().map(chain => comparison.after.set.chains[chain].name)
+    + comparison.dropped_chains().map(chain => comparison.before.set.chains[chain].name)
+  if names.is_empty() { "none" } else { names.join(", ") }
+}
+
+fn plan_section(new_set: TaskSet, plan: Plan) -> Text {
+  var out = "Plan:\n", so_far = copy new_set
+  for index, swap in plan.swaps {
+    out.add("  {index + 1}. {instruction(so_far, swap)}\n")
+    so_far = swap.apply(so_far)
+  }
+
+  if plan.swaps.is_empty() { out.add("  No swaps.\n") }
+  out + "  Still troubled: {troubled_names(plan.rerun)}\n"
 }
 
 spec fn flags_if_silent(shown: [u8], comparison: Comparison, chain: Size) -> Bool {
@@ -56,12 +79,7 @@ spec fn flag(comparison: Comparison, chain: Size) -> [u8] {
   "chain {comparison.after.set.chains[chain].name}: NO OUTPUT\n"
 }
 
-fn chain_section(
-  comparison: Comparison,
-  chain: Size,
-  swaps: List<Advice?>?,
-  with_trails: Bool,
-) -> Text {
+fn chain_section(comparison: Comparison, chain: Size, swaps: Swaps, with_trails: Bool) -> Text {
   claim flags_if_silent(result, comparison, chain)
 
   var sides = List<Side>()
@@ -73,13 +91,17 @@ fn chain_section(
 
   verdict = comparison.verdict(chain)
   var conclusion = ""
-  if verdict.is_troubled and swaps is some(found) {
+  if verdict.is_troubled and swaps is :single(found) {
     if found[chain] is some(best) {
       sides.push(Side { label: "swap", version: best.rerun, chain })
       conclusion = recommendation(comparison.after, best)
     } else {
       conclusion = "  No single priority swap shortens it safely.\n"
     }
+  }
+
+  if swaps is :planned(plan) and not plan.swaps.is_empty() {
+    sides.push(Side { label: "plan", version: plan.rerun.after, chain })
   }
 
   name = comparison.after.set.chains[chain].name
@@ -101,11 +123,14 @@ fn against(budget: Micros, worst: Micros) -> Text {
   "{format(budget)} ({format((budget - worst).abs())} {if worst > budget { "over" } else { "spare" }})"
 }
 
+fn instruction(set: TaskSet, swap: Swap) -> Text {
+  first = set.tasks[swap.first]
+  second = set.tasks[swap.second]
+  "Swap the priorities of {first.name} ({first.priority}) and {second.name} ({second.priority})."
+}
+
 fn recommendation(base: Version, best: Advice) -> Text {
-  first = base.set.tasks[best.swap.first]
-  second = base.set.tasks[best.swap.second]
-  var out = "  Swap the priorities of {first.name} ({first.priority}) "
-  out.add("and {second.name} ({second.priority}). The rerun adds no missed deadline.\n")
+  var out = "  {instruction(base.set, best.swap)} The rerun adds no missed deadline.\n"
   for position, chain in base.set.chains {
     before = base.latency(position)
     after = best.rerun.latency(position)
