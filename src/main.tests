@@ -4,6 +4,7 @@ import ./micros
 import ./plain_report
 import ./plain_rules { Run }
 import ./samples
+import ./task_set { TaskSet }
 
 const pair = """
   task a period=10ms run=2ms priority=2 writes=x
@@ -995,5 +996,89 @@ test "--help covers budgets and plans" with scenarios {
   with_tool(() => {
     help = run_command("--help").stdout
     expect help.contains("budget drive age=10ms reaction=25ms") and help.contains("--plan")
+  })
+}
+
+test "--plan adds the plain model's rows, trails and section, and changes nothing else" (
+  seed: u64,
+  update: u64,
+) with scenarios {
+  set = each(samples.random_set(seed), samples.roomy_set(seed))
+  (old_set, new_set) = samples.budgeted_update(set, update)
+  (old_run, new_run) = (Run(old_set, 100), Run(new_set, 100))
+  (steps, last_run) = plain_rules.plan(old_run, new_run)
+  with_tool(() => {
+    (old_text, new_text) = (samples.file_text(old_set), samples.file_text(new_set))
+    planned = run_on(old_text, new_text, "--for 100us --trace --plan")
+    bare = run_on(old_text, new_text, "--for 100us --trace --no-swaps")
+    expect planned.exit_code == bare.exit_code
+    expect plain_report.findings_in(planned.stdout) == plain_report.findings_in(bare.stdout)
+
+    section = plain_report.plan_section(old_run, new_run, steps)
+    expect planned.stdout.contains("\n\n{section}\nTroubled chains: ")
+    if steps.is_empty() {
+      expect planned.stdout.replace("{section}\n", "") == bare.stdout
+      return
+    }
+
+    expect plain_report.plan_rows_in(planned.stdout) == plain_report.plan_rows(last_run)
+    trails = plain_report.trails_in(planned.stdout).join("\n")
+    for chain in 0..new_set.chains.size {
+      expected = plain_report.trails_of("new", new_run, chain)
+        + plain_report.trails_of("plan", last_run, chain)
+      expect trails.contains(expected.join("\n"))
+    }
+  })
+}
+
+// Edits the set as a person would who reads the plan.
+fn follow_plan(set: TaskSet, report: Str) -> TaskSet {
+  var edited = copy set
+  for line in report.lines() {
+    [_, "Swap", _, _, _, first, first_had, "and", second, second_had] =
+      line.words().list() else continue
+    for edit task in edited.tasks {
+      if task.name == first { task.priority = priority_in(second_had) }
+      if task.name == second { task.priority = priority_in(first_had) }
+    }
+  }
+
+  edited
+}
+
+fn priority_in(word: Str) -> Int {
+  word.trim_chars(ascii_set("().")).to_int() else panic("it's a number")
+}
+
+fn names_after(report: Str, label: Str) -> List<Text> {
+  line = report.lines().first_where(line => line.starts_with(label)) else panic("no such line")
+  line.trim_prefix(label).split_text(", ").filter(name => name != "none").map(name => copy name)
+}
+
+test "following a plan gives its rows, with no job newly late and no chain newly troubled" (
+  seed: u64,
+  update: u64,
+  length: u8,
+) with scenarios {
+  end = Int(length) + 1
+  set = each(samples.random_set(seed), samples.roomy_set(seed))
+  (old_set, new_set) = samples.budgeted_update(set, update)
+  with_tool(() => {
+    old_text = samples.file_text(old_set)
+    planned = run_on(old_text, samples.file_text(new_set), "--for {end}us --plan").stdout
+    edited = follow_plan(new_set, planned)
+    rerun = run_on(old_text, samples.file_text(edited), "--for {end}us --no-swaps").stdout
+    if not planned.contains("No swaps.") {
+      rows = plain_report.findings_in(rerun).filter(line => line.starts_with("new "))
+      expect plain_report.plan_rows_in(planned) == rows.map(row => row.replace("new ", "plan "))
+    }
+
+    were_late = Run(new_set, end).misses
+    expect Run(edited, end).misses.all(job => were_late.has(job))
+
+    were_troubled = names_after(planned, "Troubled chains: ")
+    are_troubled = names_after(rerun, "Troubled chains: ")
+    expect are_troubled.all(name => were_troubled.has(name))
+    expect are_troubled == names_after(planned, "  Still troubled: ")
   })
 }

@@ -42,6 +42,35 @@ pub fn findings(old_run: Run, new_run: Run) -> List<Text> {
   lines + ["Troubled chains: {if troubled.is_empty() { "none" } else { troubled.join(", ") }}"]
 }
 
+// Returns the `plan` rows of a report.
+pub fn plan_rows_in(report: Str) -> List<Text> {
+  report.lines()
+    .map(line => line.words().list().join(" "))
+    .filter(line => line.starts_with("plan "))
+}
+
+pub fn plan_rows(last_run: Run) -> List<Text> {
+  List.filled_by(last_run.set.chains.size, chain => row("plan", last_run, chain))
+}
+
+// Returns the Plan section, just as it's printed.
+pub fn plan_section(old_run: Run, new_run: Run, steps: [(Int, Int)]) -> Text {
+  var text = "Plan:\n", so_far = copy new_run
+  for index, (first, second) in steps {
+    text.add("  {index + 1}. Swap the priorities of {named(so_far, first, second)}.\n")
+    so_far = so_far.with_swap(first, second)
+  }
+
+  if steps.is_empty() { text.add("  No swaps.\n") }
+  last_line = findings(old_run, so_far).last() else panic("a report has a last line")
+  text + "  {last_line.replace("Troubled chains", "Still troubled")}\n"
+}
+
+fn named(run: Run, first: Size, second: Size) -> Text {
+  tasks = [first, second].map(task => run.set.tasks[task])
+  tasks.map(task => "{task.name} ({task.priority})").join(" and ")
+}
+
 // Returns the lines that --trace adds to a report, in the form that `trails` gives them.
 pub fn trails_in(report: Str) -> List<Text> {
   report.lines()
@@ -71,7 +100,7 @@ pub fn trails(old_run: Run, new_run: Run) -> List<Text> {
   lines
 }
 
-fn trails_of(label: Str, run: Run, position: Size) -> List<Text> {
+pub fn trails_of(label: Str, run: Run, position: Size) -> List<Text> {
   tasks = run.set.tasks
   chain = run.set.chains[position]
   jobs = plain.schedule(tasks, run.end)
@@ -172,11 +201,11 @@ fn swap_lines(old_run: Run, new_run: Run, chain: Size) -> List<Text> {
   (first, second) = plain_rules.best_swap(old_run, new_run, chain)
     else return budget + ["No single priority swap shortens it safely."]
   rerun = new_run.with_swap(first, second)
-  tasks = [first, second].map(task => new_run.set.tasks[task])
-  named = tasks.map(task => "{task.name} ({task.priority})").join(" and ")
   var lines: List<Text> = [row("swap", rerun, chain)]
   lines += budget
-  lines.push("Swap the priorities of {named}. The rerun adds no missed deadline.")
+  lines.push(
+    "Swap the priorities of {named(new_run, first, second)}. The rerun adds no missed deadline."
+  )
 
   for other, before in new_run.latencies {
     after = rerun.latencies[other]

@@ -69,8 +69,7 @@ test "it finds the best step, wherever its two tasks are listed" {
 test "it takes the very steps that the plain rules do" (seed: u64, update: u64, length: u8) {
   end = Int(length) + 1
   set = each(samples.random_set(seed), samples.roomy_set(seed))
-  old_set = samples.with_budgets(set, seed)
-  new_set = samples.random_update(each(set, samples.with_budgets(set, update)), update)
+  (old_set, new_set) = samples.budgeted_update(set, update)
   (steps, last_run) = plain_rules.plan(Run(old_set, end), Run(new_set, end))
   plan = Plan(Comparison(old_set, new_set, end))
   expect pairs(plan) == steps

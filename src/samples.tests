@@ -144,6 +144,14 @@ pub fn with_budgets(set: TaskSet, seed: u64) -> TaskSet {
   budgeted
 }
 
+// Makes an old set and its update, either or both of which may have budgets.
+pub fn budgeted_update(set: TaskSet, seed: u64) -> (TaskSet, TaskSet) {
+  var rng = random.new(seed)
+  old_set = if rng.chance(0.5) { with_budgets(set, seed +% 1) } else { set }
+  new_set = if rng.chance(0.5) { with_budgets(set, seed +% 2) } else { set }
+  (old_set, random_update(new_set, seed +% 3))
+}
+
 pub fn file_text(set: TaskSet) -> Text {
   var text = ""
   for task in set.tasks {
