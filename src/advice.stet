@@ -107,7 +107,7 @@ spec fn is_shorter(before: Latency, after: Latency) -> Bool {
   }
 }
 
-spec fn keeps_deadlines(base: Version, rerun: Version) -> Bool {
+pub spec fn keeps_deadlines(base: Version, rerun: Version) -> Bool {
   every task in 0..rerun.set.tasks.size {
     every job: Int {
       if is_missed(rerun.set.tasks, rerun.outcome.end, task, job) {

@@ -79,6 +79,10 @@ pub fn limits_for(before: Latency?, budget: Limits) -> Limits {
   Limits { age: budget.age else age, reaction: budget.reaction else reaction }
 }
 
+pub spec fn is_within(figures: Latency, limits: Limits) -> Bool {
+  figures is :flowing(age, reaction) and limits.allows(age, reaction)
+}
+
 pub table Verdict      | is_troubled: Bool {
   silent               | true
   stalled              | true
@@ -109,6 +113,9 @@ pub fn judge(before: Latency?, after: Latency, budget: Limits) -> Verdict {
         or (budget.age is none and age > old_age)
         or (budget.reaction is none and reaction > old_reaction))
   }
+
+  // So a plan that keeps a chain within its limits keeps it out of trouble.
+  claim result.is_troubled == not is_within(after, limits_for(before, budget))
 
   change = judge_change(before, after)
   :flowing(age, reaction) = after else return change

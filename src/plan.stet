@@ -5,6 +5,7 @@ import ./comparison { Comparison, Version }
 import ./latency { Latency }
 import ./limits { Limits }
 import ./search
+import ./task_set { Task, TaskSet }
 
 pub type Plan {
   pub readonly swaps: List<Swap>,
@@ -28,20 +29,97 @@ data Step {
 Step is Ordered
 
 pub fn Plan.new(comparison: Comparison) -> Plan {
-  limits = List.filled_by(comparison.after.set.chains.size, chain => comparison.limits(chain))
+  // The rerun is of the new set with just these swaps made in order, and is as long as its own run.
+  claim identical(result.rerun.before, comparison.before)
+  claim result.rerun.after.outcome.end == comparison.after.outcome.end
+  claim is_swapped(comparison.after.set, result.swaps, result.rerun.after.set)
+
+  // No job is newly late, and no chain is newly troubled.
+  claim advice.keeps_deadlines(comparison.after, result.rerun.after)
+  claim every chain in 0..comparison.after.set.chains.size {
+    if result.rerun.verdict(chain).is_troubled { comparison.verdict(chain).is_troubled }
+  }
+
+  // However many steps it has, it ends only when the search finds no more.
+  claim best_step(result.rerun, limits_in(comparison)) is none
+
+  limits = limits_in(comparison)
   var swaps = List<Swap>(), so_far = copy comparison
   while best_step(so_far, limits) is some(step) {
+    invariant identical(so_far.before, comparison.before)
+    invariant so_far.after.outcome.end == comparison.after.outcome.end
+    invariant is_swapped(comparison.after.set, swaps, so_far.after.set)
+    invariant advice.keeps_deadlines(comparison.after, so_far.after)
+    invariant keeps_within(comparison.after, so_far.after, limits)
+
     swap = Swap { first: step.first, second: step.second }
-    approved = advice.approve(so_far.after, step.chain, swap) else panic("a rerun repeats exactly")
-    so_far.after = approved.rerun
+    so_far.after = make_step(so_far.after, limits, step.chain, swap)
     swaps.push(swap)
   }
 
   Plan { swaps, rerun: so_far }
 }
 
-// Here and below, `limits` has an item for each chain of the new set.
+// Returns an item for each chain of the new set. No swap changes them.
+fn limits_in(comparison: Comparison) -> List<Limits> {
+  List.filled_by(comparison.after.set.chains.size, chain => comparison.limits(chain))
+}
+
+// The search keeps no reruns, so this repeats the chosen one, and checks again that it's harmless.
+fn make_step(base: Version, limits: [Limits], chain: Size, swap: Swap) -> Version {
+  require limits.size == base.set.chains.size
+  claim result.set == swap.apply(base.set) and result.outcome.end == base.outcome.end
+  claim advice.keeps_deadlines(base, result)
+  claim keeps_within(base, result, limits)
+
+  approved = advice.approve(base, chain, swap) else panic("a rerun repeats exactly")
+  if raises_an_excess(base, approved.rerun, limits) { panic("a rerun repeats exactly") }
+  approved.rerun
+}
+
+// The two sets differ only in their priorities, which have moved as the swaps say.
+spec fn is_swapped(set: TaskSet, swaps: [Swap], swapped: TaskSet) -> Bool {
+  swapped.chains == set.chains
+    and swapped.tasks.size == set.tasks.size
+    and every position, task in set.tasks {
+      priority_after(set, swaps, position) is some(priority)
+        and swapped.tasks[position] == Task { ..task, priority }
+    }
+}
+
+spec fn priority_after(set: TaskSet, swaps: [Swap], position: Size) -> Int? {
+  last = swaps.last() else return set.tasks.get(position)?.priority
+  source = if position == last.first {
+    last.second
+  } else if position == last.second {
+    last.first
+  } else {
+    position
+  }
+
+  priority_after(set, swaps[..swaps.size - 1], source)
+}
+
+// Each chain that flowed within its limits still does.
+spec fn keeps_within(base: Version, rerun: Version, limits: [Limits]) -> Bool {
+  every chain, limit in limits {
+    if latency.is_within(base.latency(chain), limit) {
+      latency.is_within(rerun.latency(chain), limit)
+    }
+  }
+}
+
 fn best_step(so_far: Comparison, limits: [Limits]) -> Step? {
+  spec wanted = so_far.troubled_chains()
+  spec count = so_far.after.set.tasks.size
+
+  // If any chain is troubled, no pair of tasks is left out.
+  claim wanted.is_empty() or every first in 0..count {
+    every second in first + 1..count {
+      is_as_good(result, try_step(so_far.after, limits, wanted, Swap { first, second }))
+    }
+  }
+
   troubled = so_far.troubled_chains()
   if troubled.is_empty() { return none }
 
@@ -49,12 +127,21 @@ fn best_step(so_far: Comparison, limits: [Limits]) -> Step? {
   parts =
     parallel.filled_by(base.set.tasks.size, first => best_step_from(base, limits, troubled, first))
   var best: Step? = none
-  for part in parts { best = better(best, part) }
+  for at, part in parts {
+    invariant every done in 0..at { is_as_good(best, parts[done]) }
+
+    best = better(best, part)
+  }
+
   best
 }
 
 // Tries one task with each that's listed after it.
 fn best_step_from(base: Version, limits: [Limits], troubled: [Size], first: Size) -> Step? {
+  claim every second in first + 1..base.set.tasks.size {
+    is_as_good(result, try_step(base, limits, troubled, Swap { first, second }))
+  }
+
   var best: Step? = none
   for second in first + 1..base.set.tasks.size {
     best = better(best, try_step(base, limits, troubled, Swap { first, second }))
@@ -63,7 +150,13 @@ fn best_step_from(base: Version, limits: [Limits], troubled: [Size], first: Size
   best
 }
 
+spec fn is_as_good(best: Step?, other: Step?) -> Bool {
+  if other is some(step) { best is some(kept) and kept <= step } else { true }
+}
+
 fn better(one: Step?, other: Step?) -> Step? {
+  claim is_as_good(result, one) and is_as_good(result, other)
+
   if (one, other) is (some(a), some(b)) and b < a { other } else { one else other }
 }
 
