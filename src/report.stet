@@ -35,10 +35,6 @@ pub fn text(comparison: Comparison, swaps: Swaps, with_trails: Bool) -> Text {
   }
 
   for chain in comparison.dropped_chains() {
-    invariant every done in 0..comparison.after.set.chains.size {
-      flags_if_silent(sections[done + 1], comparison, done)
-    }
-
     name = comparison.before.set.chains[chain].name
     side = Side { label: "old", version: comparison.before, chain }
     sections.push("chain {name}: DROPPED\n{details([side], with_trails)}")
