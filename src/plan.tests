@@ -56,6 +56,38 @@ test "a step may make a chain flow, though it's then over its budget" {
   expect plan.rerun.verdict(0) == :over_budget
 }
 
+test "a step has to shorten a chain that's troubled, and not just any chain" {
+  text = """
+    task a period=20us run=2us priority=2
+    task b period=10us run=2us priority=3 reads=x
+    task d period=10us run=2us priority=4 reads=x
+    task e period=20us run=1us priority=1 writes=x
+    chain c: e -> d
+    chain other: e -> b
+    budget c age=11us
+    """
+
+  // This swap lowers c's excess and shortens the other chain, but it lengthens c's reaction.
+  set = task_file.parse(text)
+  expect Run(set, 300).latencies == [:flowing(16, 26), :flowing(18, 28)]
+  expect Run(set, 300).with_swap(2, 3).latencies == [:flowing(14, 27), :flowing(12, 23)]
+  expect pairs(plan_for(text, text)) == []
+}
+
+test "a tie between steps goes by the first task listed, and then the second" {
+  text = """
+    task a period=10us run=1us priority=4 reads=x writes=y
+    task b period=20us run=1us priority=2 writes=x
+    task d period=20us run=1us priority=1
+    task e period=20us run=2us priority=3 reads=y
+    chain c: b -> a -> e
+    budget c age=5us
+    """
+
+  // As a first step, swapping b and d does as well as swapping a and e.
+  expect pairs(plan_for(text, text)) == [(0, 3), (1, 3)]
+}
+
 test "it finds the best step, wherever its two tasks are listed" {
   for second in 0..18 {
     for first in 0..second {

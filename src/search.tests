@@ -80,10 +80,33 @@ test "another chain's budget decides whether slowing it counts against a swap" {
     """
 
   // Only swapping big and b meets c's budget, and that takes the other's age from 6us to 8us.
-  expect swaps_for(new_text, "{new_text}\nbudget other age=8us reaction=28us")
-    == [Swap { first: 0, second: 3 }, none]
-  expect swaps_for(new_text, "{new_text}\nbudget other age=7us reaction=28us")
-    == [Swap { first: 1, second: 3 }, none]
+  (age, first) = each(("8us", 0), ("7us", 1))
+  budgeted = "{new_text}\nbudget other age={age} reaction=28us"
+  expect swaps_for(new_text, budgeted) == [Swap { first, second: 3 }, none]
+  expect swaps_for(budgeted, new_text) == [Swap { first, second: 3 }, none]
+}
+
+test "only a budget, from either file, puts a swap ahead of one with a shorter reaction" {
+  old_text = """
+    task a period=10us run=1us priority=2 writes=x
+    task b period=10us run=1us priority=1 reads=x
+    task d period=20us run=2us priority=3
+    task e period=20us run=2us priority=4
+    chain c: a -> b
+    """
+  new_text = """
+    task a period=10us run=1us priority=2 writes=x
+    task b period=10us run=1us priority=4 reads=x
+    task d period=20us run=2us priority=1
+    task e period=20us run=2us priority=3
+    chain c: a -> b
+    """
+
+  // Swapping a and b gives 4us and 14us. Swapping b and d gives the old set's 2us and 16us.
+  budget = "\nbudget c age=2us"
+  expect swaps_for(old_text, new_text) == [Swap { first: 0, second: 1 }]
+  expect swaps_for(old_text + budget, new_text) == [Swap { first: 1, second: 2 }]
+  expect swaps_for(old_text, new_text + budget) == [Swap { first: 1, second: 2 }]
 }
 
 test "of two swaps that do as well, the one with the closer priorities wins" {
