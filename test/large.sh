@@ -2,11 +2,11 @@
 # Runs the built program on a controller of a real size, and on long runs.
 set -eu
 
-# Writes 120 tasks with a car's usual periods, from 1ms to 1s, and 24 chains of five tasks each. The
-# argument is the processor's load, in thousandths.
+# Writes tasks with a car's usual periods, from 1ms to 1s, and a chain of five for every five tasks.
+# The arguments are the processor's load, in thousandths, and the number of tasks, which is 120 if
+# it's left out.
 task_set() {
-  awk -v load="$1" 'BEGIN {
-    n = 120
+  awk -v load="$1" -v n="${2:-120}" 'BEGIN {
     split("1 2 5 10 20 50 100 200 1000", periods)
     for (i = 0; i < n; i++) {
       period = periods[1 + int(i * 9 / n)]
@@ -38,6 +38,25 @@ sed -e "/^task $2 /s/priority=$3/priority=$5/" -e "/^task $4 /s/priority=$5/prio
 "$PROGRAM" new swapped --no-swaps > rerun || [ $? = 1 ]
 grep -q '^new: load 72.0%, no deadline missed$' rerun
 grep -A4 "^chain $1 faster" rerun | grep -q "^  new  *$6  *$7  *$8 "
+
+# Follow a long plan by hand. It has to give the rows and the troubled chains that were promised.
+task_set 600 60 > old60
+task_set 720 60 > new60
+echo 'budget c0 age=10s reaction=10s' >> old60
+code=0
+"$PROGRAM" old60 new60 --plan > plan || code=$?
+[ "$code" = 1 ]
+grep -q '^chain c0: slower, within budget$' plan
+grep -q '^  5\. Swap ' plan
+awk '/^  [0-9]+\. Swap /{ gsub(/[()]|\.$/, ""); to[$6] = $10; to[$9] = $7 }
+  /^task / { if ($2 in to) sub(/priority=[0-9]+/, "priority=" to[$2]); print }
+  FILENAME == "new60" && /^chain /' plan new60 > followed
+"$PROGRAM" old60 followed --no-swaps > rerun || [ $? = 1 ]
+grep -q '^new: load 72.0%, no deadline missed$' rerun
+rows() { awk -v label="$1" '$1 == label { $1 = ""; print }' "$2"; }
+[ "$(rows plan plan | wc -l)" = 12 ]
+[ "$(rows plan plan)" = "$(rows new rerun)" ]
+[ "$(sed -n 's/^  Still troubled: //p' plan)" = "$(sed -n 's/^Troubled chains: //p' rerun)" ]
 
 # Ten minutes of driving, with 15 million jobs in each set, has the same ages as the default run.
 "$PROGRAM" old old > short
