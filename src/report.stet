@@ -116,7 +116,8 @@ fn budget_line(comparison: Comparison, chain: Size) -> Text {
 }
 
 fn against(budget: Micros, worst: Micros) -> Text {
-  "{format(budget)} ({format((budget - worst).abs())} {if worst > budget { "over" } else { "spare" }})"
+  side = if worst > budget { "over" } else { "spare" }
+  "{format(budget)} ({format((budget - worst).abs())} {side})"
 }
 
 fn instruction(set: TaskSet, swap: Swap) -> Text {
