@@ -1,7 +1,7 @@
 # Notes
 
 ## Open questions about the spec
-None.
+- Should `--save` without `--plan` warn or refuse if its swaps don't work together? Each was rerun alone, on the new set as given, which is all that rules 4 and 5 cover. Together they can make a job late or leave a chain troubled. For now it saves them all, as asked, and doesn't rerun the result.
 
 ## Rules that must always hold
 1. Every age that I'm shown comes from a real sequence of reads and writes, and is exactly the output's time minus the sample's time.
@@ -17,7 +17,10 @@ None.
 11. A file means the same with any of the three line endings: LF, CR LF and a lone CR.
 12. An update never passes with a chain over a budget that either file gives it.
 13. If I make a plan's swaps in order and rerun for as long, I get its `plan` rows, no job is newly late, and no chain is newly troubled.
-14. Without budgets or `--plan`, every report is as it was before they were added.
+14. Without budgets, `--plan` or `--save`, every report is as it was before they were added.
+15. The saved file differs from the new one just as the `Saved` line says, and in no other way.
+16. The file that `--save` names is never left half written.
+17. No file is written without `--save`, or by a run that exits with 2.
 
 ## Other rules
 - A chain of the new set is troubled if it never produces output, stalls, or has a worst age or worst reaction that's over its limit, by any amount. A measure's limit is its budget, or else the old set's figure, if there is one. If the old chain stalled, its worst age and its wait are those figures, so an update that revives a dead chain is slower if it exceeds either. Otherwise it's "recovered", as is a chain that had no output.
@@ -52,3 +55,7 @@ None.
 - Each step of a plan tries every swap on the set so far, for the same length of run. One qualifies if it would be approved alone for a chain that's still troubled, raises no flowing chain's excess, and makes a chain flow or lowers the total excess. A chain that only begins to flow with the swap may have any excess.
 - A step takes the swap that leaves the fewest chains not flowing, then the least total excess, then the closest priorities, then the tasks that are listed first. The plan ends when none qualifies.
 - With `--plan`, the report always has a Plan section, even if no chain is troubled. "Still troubled" includes dropped chains. Titles, `Budget:` lines, the last line and the exit code judge the new set as given.
+- `--save` makes a plan's steps in order, or else the chains' swaps in the report's order. Each exchanges the priorities that its two tasks have by then. A swap that several chains share is made once, at the first of them.
+- A task that ends up with the priority that it had isn't in the `Saved` line, and keeps its spelling, such as `+07`. A changed priority is a plain whole number, in the file and in that line.
+- The saved file is a copy of the new file as it was read, when the run began. It replaces whatever FILE holds when the run ends, even if that's the old file or has been edited meanwhile.
+- FILE is saved before the report is printed, so it stays saved if the report is then lost. If it can't be saved, the exit code is 3, whether or not there's trouble.
