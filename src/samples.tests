@@ -172,3 +172,32 @@ pub fn file_text(set: TaskSet) -> Text {
 
   text
 }
+
+// Writes a set with odd spacing, spelling, comments and line endings, which the seed chooses. If a
+// task has another priority `now`, that's written plainly, and the rest of the text is the same.
+pub fn untidy_text(set: TaskSet, seed: u64, now: TaskSet? = none) -> Text {
+  var rng = random.new(seed), text = "\u{feff}".repeat(rng.below(3))
+  for position, line in file_text(set).lines() {
+    var words = line.words().map(word => copy word)
+    if set.tasks.get(position) is some(task) {
+      sign = if task.priority < 0 { "-" } else { ["", "+"][rng.below(2)] }
+      var value = "{sign}{"0".repeat(rng.below(3))}{task.priority.abs()}"
+      if now is some(later) and later.tasks[position].priority != task.priority {
+        value = "{later.tasks[position].priority}"
+      }
+
+      words[4] = "priority={value}"
+      rng.shuffle(edit words[2..])
+    }
+
+    if position > 0 {
+      text.add(["\n", "\r", "\r\n", "\n\n", "\r \r\n"][rng.below(5)])
+    }
+
+    if rng.chance(0.2) { text.add("# task t0 period=1ms run=1us priority=3\r") }
+    for word in words { text.add("{[" ", "  ", "\t", "\u{c}"][rng.below(4)]}{word}") }
+    text.add(["", " ", "#priority=1", " # Größe ## priority=2 "][rng.below(4)])
+  }
+
+  text + ["", "\n", "\r"][rng.below(3)]
+}

@@ -171,3 +171,46 @@ fn parse_time(key: Str, text: Str) -> Micros {
 fn parse_span(key: Str, text: Str) -> Span {
   Span.of(parse_time(key, text)) else fail Problem { text: "{key} can't be zero" }
 }
+
+// A task's priority, before and after. The task is a position in the set's list.
+pub data Change { task: Size, from: Int, to: Int }
+
+// Returns a text that `parse` has accepted, with these changes made and every other byte kept. The
+// changes have to be in the order of their tasks.
+pub fn with_changes(text: Str, changes: [Change]) -> Text {
+  places = priority_places(text)
+  var out = "", done = 0
+  for change in changes {
+    place = places[change.task]
+    out.add("{text[done..place.start]}{change.to}")
+    done = place.end
+  }
+
+  out + text[done..]
+}
+
+data Place { start: Size, end: Size }
+
+const priority_key = "priority="
+const number_characters = ascii_set("+-0123456789")
+const line_endings = ascii_set("\r\n")
+
+// Finds the value of each task's priority. No name can have an `=` in it, so outside comments, the
+// key is written just once for each task.
+fn priority_places(text: [u8]) -> List<Place> {
+  var places = List<Place>(), at = 0
+  while at < text.size {
+    rest = text[at..]
+    if rest[0] == '#' {
+      at += rest.find_in(line_endings) else rest.size
+    } else if rest.starts_with(priority_key) {
+      start = at + priority_key.size
+      at = text.skip(start, number_characters)
+      places.push(Place { start, end: at })
+    } else {
+      at += 1
+    }
+  }
+
+  places
+}

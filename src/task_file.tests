@@ -137,3 +137,38 @@ test problem_with {
   "budget c age=-1ms"                       => "age has to be a time such as 250us, 2.5ms or 1s, in whole microseconds up to 1e9s"
   "task b age=1ms"                          => "age isn't one of the settings: period, run, priority, offset, deadline, reads, writes"
 }
+
+test "only the changed values are rewritten, and the others keep their spelling" {
+  text = """
+    task a period=1ms run=1us priority=+07  # priority=7
+    task b period=1ms run=1us priority=-0
+    task priority period=1ms run=1us reads=priority priority=0010#priority=10
+    """
+  expect with_changes(text, []) == text
+
+  changes = [Change { task: 0, from: 7, to: 10 }, Change { task: 2, from: 10, to: 7 }]
+  expect with_changes(text, changes) == text.replace("+07", "10").replace("0010", "7")
+}
+
+test "the farthest priorities are written in full, even at the very end of a file" {
+  (to, digits) =
+    each((Int.min_value(), "-9223372036854775808"), (Int.max_value(), "9223372036854775807"))
+  start = "task a period=1ms run=1us priority="
+  expect with_changes("{start}1", [Change { task: 0, from: 1, to }]) == "{start}{digits}"
+}
+
+test "a change keeps every other byte, however the file is laid out" (seed: u64, layout: u64) {
+  set = samples.with_budgets(samples.random_set(seed), seed)
+  var rng = random.new(seed), changed = copy set, changes = List<Change>()
+  for position, task in set.tasks {
+    if rng.chance(0.5) { continue }
+    to = task.priority + [-1000, -1, 1, 1000][rng.below(4)]
+    changed.tasks[position].priority = to
+    changes.push(Change { task: position, from: task.priority, to })
+  }
+
+  text = samples.untidy_text(set, layout)
+  expect parse(text) == set
+  expect with_changes(text, changes) == samples.untidy_text(set, layout, now: changed)
+  expect parse(with_changes(text, changes)) == changed
+}
