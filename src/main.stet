@@ -12,6 +12,7 @@ import ./report
 import ./search
 import ./task_file
 import ./task_set { TaskSet }
+import ./tuning { Tuned }
 import ./workload
 
 // The most jobs that either set may release, unless the run's length was chosen with --for.
@@ -21,20 +22,27 @@ const max_default_jobs = 100_000_000
 // A line in either file such as "budget drive age=10ms reaction=25ms" caps a chain's worst case.
 // A chain may get slower within a budget, and is troubled if it's over one.
 // Exits with 1 if the new set troubles or drops a chain, misses a deadline or is overloaded.
+// Exits with 2 for bad input, and with 3 if the report or the --save file couldn't be written.
 data Options {
   old_file: cli.File,  // the task set before the update
   new_file: cli.File,  // the task set after it
   length: Text?,       // how long to run, such as 500ms (default: three whole schedule cycles)
   no_swaps: Bool,      // don't try priority swaps, each of which takes a rerun
   plan: Bool,          // find swaps that work together, in place of the single ones
+  save: cli.File?,     // write a copy of NEW with the recommended swaps made (FILE may be NEW)
   trace: Bool,         // list the reads and writes behind every age
-} where not (plan and no_swaps), "--plan can't be used with --no-swaps"
+}
+  where not (plan and no_swaps), "--plan can't be used with --no-swaps",
+    not (save is not none and no_swaps), "--save can't be used with --no-swaps"
 
-Options is cli.Cli { old_file as "OLD", new_file as "NEW", length as "--for TIME" }
+Options is cli.Cli {
+  old_file as "OLD", new_file as "NEW", length as "--for TIME", save as "--save FILE"
+}
 
 data BadInput { message: Text }
 
-fn load(file: cli.File) -> TaskSet {
+// Returns the set with the text that it was read from.
+fn load(file: cli.File) -> (TaskSet, Text) {
   text = io.read_text(file.path()) catch e { fail BadInput { message: "{e.unquoted()}" } }
   set = task_file.parse(text) catch mistake {
     fail BadInput { message: "{file.text()}:{mistake.line_number}: {mistake.problem}" }
@@ -45,7 +53,7 @@ fn load(file: cli.File) -> TaskSet {
     fail BadInput { message: "{file.text()}: there are no chains" }
   }
 
-  set
+  (set, text)
 }
 
 fn run_length(options: Options, old_set: TaskSet, new_set: TaskSet) -> Span {
@@ -71,17 +79,21 @@ fn run_length(options: Options, old_set: TaskSet, new_set: TaskSet) -> Span {
   end
 }
 
-fn compare(options: Options) -> Comparison {
+// The new file's text is kept for --save, since a second read might find something else.
+data Compared { comparison: Comparison, new_text: Text }
+
+fn compare(options: Options) -> Compared {
   // Unless a length was chosen, neither set's run is cut short.
   claim if succeeds and options.length is none {
-    workload.covers_three_cycles(result.before.set, result.before.outcome.end)
-      and workload.covers_three_cycles(result.after.set, result.after.outcome.end)
+    Comparison { before, after } = result.comparison
+    workload.covers_three_cycles(before.set, before.outcome.end)
+      and workload.covers_three_cycles(after.set, after.outcome.end)
   }
 
-  old_set = load(options.old_file)
-  new_set = load(options.new_file)
+  (old_set, _) = load(options.old_file)
+  (new_set, new_text) = load(options.new_file)
   end = run_length(options, old_set, new_set)
-  Comparison(old_set, new_set, end)
+  Compared { comparison: Comparison(old_set, new_set, end), new_text }
 }
 
 fn try_swaps(options: Options, comparison: Comparison) -> report.Swaps {
@@ -89,28 +101,43 @@ fn try_swaps(options: Options, comparison: Comparison) -> report.Swaps {
   if options.plan { :planned(Plan(comparison)) } else { :single(search.best_swaps(comparison)) }
 }
 
+// Returns none if the file couldn't be written, after saying why.
+fn save(file: cli.File, tuned: Tuned) -> report.Saved? {
+  io.save(file.path(), tuned.text) catch e {
+    Log.line("how-old: couldn't save {system.unquoted_line(e.unquoted())}")
+    return none
+  }
+
+  report.Saved { file_name: file.text(), changes: tuned.changes }
+}
+
 fn main() -> u8 {
-  // Unless the report was lost, the exit code says whether there's trouble.
-  claim every compare(_) returned comparison {
-    result == if io.with_stdout failed _ { 3 } else if comparison.has_trouble() { 1 } else { 0 }
+  // Unless the report or the saved file was lost, the exit code says whether there's trouble.
+  claim every compare(_) returned made {
+    comparison = made.comparison
+    is_lost = io.with_stdout failed _ or io.save failed _
+    result == if is_lost { 3 } else if comparison.has_trouble() { 1 } else { 0 }
   }
 
   // A chain with no output never lets an update pass.
-  claim every compare(_) returned comparison {
+  claim every compare(_) returned made {
+    comparison = made.comparison
     every chain in 0..comparison.after.set.chains.size {
       if comparison.after.outputs(chain).is_empty() { result != 0 }
     }
   }
 
   // An update never passes if it lacks a chain that the old set had.
-  claim every compare(_) returned comparison {
+  claim every compare(_) returned made {
+    comparison = made.comparison
     every earlier in comparison.before.set.chains {
       result != 0 or any chain in comparison.after.set.chains { chain.name == earlier.name }
     }
   }
 
   // An update never passes with a chain over a budget that either file gives it.
-  claim every compare(_) returned comparison {
+  claim every compare(_) returned made {
+    comparison = made.comparison
     result != 0 or every chain in 0..comparison.after.set.chains.size {
       outputs = comparison.after.outputs(chain)
       every times in outputs {
@@ -121,23 +148,33 @@ fn main() -> u8 {
   }
 
   // What's printed is the report on that same comparison.
-  claim before report.text(shown, _, _) { last compare returned made and identical(made, shown) }
+  claim before report.text(shown, _, _, _) {
+    last compare returned made and identical(made.comparison, shown)
+  }
+
   claim not compare returned _
-    or result == 3
+    or io.with_stdout failed _
     or any report.text returned text { io.printed() == text }
 
   // Apart from --help, nothing passes without being compared.
   claim if result == 0 { compare returned _ or cli.read<Options> failed _ }
 
   options = cli.read<Options>("how-old") catch e { return cli.report(e) }
-  comparison = compare(options) catch e {
+  Compared { comparison, new_text } = compare(options) catch e {
     return io.report(2, "how-old: {system.unquoted_line(e.message)}")
   }
 
   swaps = try_swaps(options, comparison)
-  io.with_stdout(add => add(report.text(comparison, swaps, options.trace))) catch e {
+  saved = if options.save is some(file) {
+    save(file, Tuned(new_text, comparison.after.set, swaps.in_order()))
+  } else {
+    none
+  }
+
+  io.with_stdout(add => add(report.text(comparison, swaps, options.trace, saved))) catch e {
     return io.report(3, "how-old: the report is incomplete: {e}")
   }
 
+  if options.save is not none and saved is none { return 3 }
   if comparison.has_trouble() { 1 } else { 0 }
 }

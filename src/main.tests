@@ -1,5 +1,5 @@
 // These tests run the real main on a simulated machine.
-import server/scenarios { CommandResult, run_command, write_file }
+import server/scenarios { CommandResult, read_file, run_command, write_file }
 import ./micros
 import ./plain_report
 import ./plain_rules { Run }
@@ -895,40 +895,43 @@ test "a plan stops short if a further step would trouble another chain" with sce
   })
 }
 
+const with_spare_budget =
+  "{drive_and_stop}budget drive age=7ms\nbudget stop age=20ms reaction=35ms\n"
+
+const spare_budget_report = """
+  Ran each task set for 180ms.
+  old: load 60.0%, no deadline missed
+  new: load 60.0%, no deadline missed
+
+  chain drive: OVER BUDGET
+    pedal -> torque -> motor
+          best age  worst age  worst reaction  overwritten unread
+    old       36ms       36ms            56ms              0 of 9
+    new       36ms       36ms            56ms              0 of 9
+    plan       5ms        5ms            25ms              0 of 9
+    Budget: age 7ms (29ms over).
+
+  chain stop: same worst case
+    radar -> brake
+          best age  worst age  worst reaction  overwritten unread
+    old        7ms       17ms            27ms              0 of 9
+    new        7ms       17ms            27ms              0 of 9
+    plan      10ms       20ms            30ms              0 of 9
+    Budget: age 20ms (3ms spare), reaction 35ms (8ms spare).
+
+  Plan:
+    1. Swap the priorities of pedal (1) and motor (4).
+    2. Swap the priorities of pedal (4) and radar (3).
+    Still troubled: none
+
+  Troubled chains: drive
+
+  """
+
 test "a plan may spend another chain's spare budget" with scenarios {
-  new_text = "{drive_and_stop}budget drive age=7ms\nbudget stop age=20ms reaction=35ms\n"
-  report = """
-    Ran each task set for 180ms.
-    old: load 60.0%, no deadline missed
-    new: load 60.0%, no deadline missed
-
-    chain drive: OVER BUDGET
-      pedal -> torque -> motor
-            best age  worst age  worst reaction  overwritten unread
-      old       36ms       36ms            56ms              0 of 9
-      new       36ms       36ms            56ms              0 of 9
-      plan       5ms        5ms            25ms              0 of 9
-      Budget: age 7ms (29ms over).
-
-    chain stop: same worst case
-      radar -> brake
-            best age  worst age  worst reaction  overwritten unread
-      old        7ms       17ms            27ms              0 of 9
-      new        7ms       17ms            27ms              0 of 9
-      plan      10ms       20ms            30ms              0 of 9
-      Budget: age 20ms (3ms spare), reaction 35ms (8ms spare).
-
-    Plan:
-      1. Swap the priorities of pedal (1) and motor (4).
-      2. Swap the priorities of pedal (4) and radar (3).
-      Still troubled: none
-
-    Troubled chains: drive
-
-    """
   with_tool(() => {
-    expect run_on(drive_and_stop, new_text, "--plan")
-      == CommandResult { exit_code: 1, stdout: report }
+    expect run_on(drive_and_stop, with_spare_budget, "--plan")
+      == CommandResult { exit_code: 1, stdout: spare_budget_report }
   })
 }
 
@@ -992,10 +995,11 @@ test "--plan is refused with --no-swaps" with scenarios {
   })
 }
 
-test "--help covers budgets and plans" with scenarios {
+test "--help covers budgets, plans and saving" with scenarios {
   with_tool(() => {
     help = run_command("--help").stdout
     expect help.contains("budget drive age=10ms reaction=25ms") and help.contains("--plan")
+    expect help.contains("--save FILE")
   })
 }
 
@@ -1080,5 +1084,208 @@ test "following a plan gives its rows, with no job newly late and no chain newly
     are_troubled = names_after(rerun, "Troubled chains: ")
     expect are_troubled.all(name => were_troubled.has(name))
     expect are_troubled == names_after(planned, "  Still troubled: ")
+  })
+}
+
+const pedal_first = """
+  task pedal period=10ms run=1ms priority=10 writes=position
+  task motor period=10ms run=1ms priority=9 reads=position
+  chain drive: pedal -> motor
+
+  """
+
+const motor_first = [
+  "# The motor now goes first.",
+  "task pedal  period=10ms run=1ms priority=9  writes=position  # was priority=10",
+  "task motor  period=10ms run=1ms reads=position priority=10#was priority=9",
+  "",
+  "chain drive: pedal -> motor",
+].join("\r\n")
+
+const motor_first_tuned =
+  motor_first.replace("1ms priority=9", "1ms priority=10").replace("priority=10#", "priority=9#")
+
+const motor_first_report = """
+  Ran each task set for 70ms.
+  old: load 20.0%, no deadline missed
+  new: load 20.0%, no deadline missed
+
+  chain drive: SLOWER
+    pedal -> motor
+          best age  worst age  worst reaction  overwritten unread
+    old        2ms        2ms            12ms              0 of 7
+    new       10ms       10ms            20ms              0 of 7
+    swap       2ms        2ms            12ms              0 of 7
+    Swap the priorities of pedal (9) and motor (10). The rerun adds no missed deadline.
+
+  Saved tuned: pedal 9 -> 10, motor 10 -> 9.
+
+  Troubled chains: drive
+
+  """
+
+test "--save changes two priorities, and keeps comments, spacing and line endings" with scenarios {
+  rerun = """
+    Ran each task set for 70ms.
+    old: load 20.0%, no deadline missed
+    new: load 20.0%, no deadline missed
+
+    chain drive: same worst case
+      pedal -> motor
+           best age  worst age  worst reaction  overwritten unread
+      old       2ms        2ms            12ms              0 of 7
+      new       2ms        2ms            12ms              0 of 7
+
+    Troubled chains: none
+
+    """
+  with_tool(() => {
+    expect run_on(pedal_first, motor_first, "--save tuned")
+      == CommandResult { exit_code: 1, stdout: motor_first_report }
+    expect read_file("tuned") == motor_first_tuned
+    expect read_file("old") == pedal_first and read_file("new") == motor_first
+    expect run_command("old tuned --no-swaps") == CommandResult { exit_code: 0, stdout: rerun }
+  })
+}
+
+test "a plan may be saved over the new file" with scenarios {
+  saved = "Saved new: pedal 1 -> 3, motor 4 -> 1, radar 3 -> 4."
+  report = spare_budget_report.replace("\nTroubled", "\n{saved}\n\nTroubled")
+  rerun = """
+    Ran each task set for 180ms.
+    old: load 60.0%, no deadline missed
+    new: load 60.0%, no deadline missed
+
+    chain drive: faster
+      pedal -> torque -> motor
+           best age  worst age  worst reaction  overwritten unread
+      old      36ms       36ms            56ms              0 of 9
+      new       5ms        5ms            25ms              0 of 9
+      Budget: age 7ms (2ms spare).
+
+    chain stop: slower, within budget
+      radar -> brake
+           best age  worst age  worst reaction  overwritten unread
+      old       7ms       17ms            27ms              0 of 9
+      new      10ms       20ms            30ms              0 of 9
+      Budget: age 20ms (0ms spare), reaction 35ms (5ms spare).
+
+    Troubled chains: none
+
+    """
+  with_tool(() => {
+    expect run_on(drive_and_stop, with_spare_budget, "--plan --save new")
+      == CommandResult { exit_code: 1, stdout: report }
+    expect run_command("old new --no-swaps") == CommandResult { exit_code: 0, stdout: rerun }
+  })
+}
+
+test "a swap that two chains share is saved once, and changes are in the file's order"
+    with scenarios {
+  old_text = """
+    task pedal period=10ms run=1ms priority=0 offset=5ms writes=position
+    task motor period=10ms run=1ms priority=-1 offset=5ms reads=position
+    task radar period=10ms run=1ms priority=40 writes=range
+    task brake period=10ms run=1ms priority=35 reads=range writes=force
+    task lamp period=10ms run=1ms priority=20 reads=force
+    chain stop: radar -> brake
+    chain drive: pedal -> motor
+    chain warn: radar -> brake -> lamp
+
+    """
+  new_text = """
+    task pedal period=10ms run=1ms priority=-1 offset=5ms writes=position
+    task motor period=10ms run=1ms priority=0 offset=5ms reads=position
+    task radar period=10ms run=1ms priority=35 writes=range
+    task brake period=10ms run=1ms priority=40 reads=range writes=force
+    task lamp period=10ms run=1ms priority=20 reads=force
+    chain stop: radar -> brake
+    chain drive: pedal -> motor
+    chain warn: radar -> brake -> lamp
+
+    """
+  report = """
+    Ran each task set for 100ms.
+    old: load 50.0%, no deadline missed
+    new: load 50.0%, no deadline missed
+
+    chain stop: SLOWER
+      radar -> brake
+            best age  worst age  worst reaction  overwritten unread
+      old        2ms        2ms            12ms             0 of 10
+      new       10ms       10ms            20ms             0 of 10
+      swap       2ms        2ms            12ms             0 of 10
+      Swap the priorities of radar (35) and brake (40). The rerun adds no missed deadline.
+
+    chain drive: SLOWER
+      pedal -> motor
+            best age  worst age  worst reaction  overwritten unread
+      old        2ms        2ms            12ms             0 of 10
+      new       10ms       10ms            20ms             0 of 10
+      swap       2ms        2ms            12ms             0 of 10
+      Swap the priorities of pedal (-1) and motor (0). The rerun adds no missed deadline.
+
+    chain warn: SLOWER
+      radar -> brake -> lamp
+            best age  worst age  worst reaction  overwritten unread
+      old        3ms        3ms            13ms             0 of 10
+      new       12ms       12ms            22ms             0 of 10
+      swap       3ms        3ms            13ms             0 of 10
+      Swap the priorities of radar (35) and brake (40). The rerun adds no missed deadline.
+
+    Saved tuned: pedal -1 -> 0, motor 0 -> -1, radar 35 -> 40, brake 40 -> 35.
+
+    Troubled chains: stop, drive, warn
+
+    """
+  with_tool(() => {
+    expect run_on(old_text, new_text, "--save tuned")
+      == CommandResult { exit_code: 1, stdout: report }
+    expect read_file("tuned") == old_text
+  })
+}
+
+test "with no changes, an exact copy replaces the file" with scenarios {
+  report = """
+    Ran each task set for 70ms.
+    old: load 20.0%, no deadline missed
+    new: load 20.0%, no deadline missed
+
+    chain drive: same worst case
+      pedal -> motor
+           best age  worst age  worst reaction  overwritten unread
+      old       2ms        2ms            12ms              0 of 7
+      new       2ms        2ms            12ms              0 of 7
+
+    Saved copy: no changes.
+
+    Troubled chains: none
+
+    """
+  with_tool(() => {
+    write_file("copy", "something else\n")
+    expect run_on(pedal_first, pedal_first, "--save copy")
+      == CommandResult { exit_code: 0, stdout: report }
+    expect read_file("copy") == pedal_first
+  })
+}
+
+test "--save is refused with --no-swaps" with scenarios {
+  with_tool(() => {
+    result = run_on(pedal_first, motor_first, "--save tuned --no-swaps")
+    expect result.exit_code == 2 and result.stdout == ""
+    expect result.stderr.contains("--save can't be used with --no-swaps")
+    expect read_file("tuned") is none
+  })
+}
+
+test "if the file can't be saved, the report has no Saved line, and the exit code is 3"
+    with scenarios {
+  with_tool(() => {
+    expect run_on(pedal_first, motor_first, "--save old/tuned") == CommandResult {
+      exit_code: 3,
+      stdout: motor_first_report.replace("Saved tuned: pedal 9 -> 10, motor 10 -> 9.\n\n", ""),
+      stderr: "how-old: couldn't save old/tuned: it isn't a folder\n",
+    }
   })
 }

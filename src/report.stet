@@ -6,6 +6,7 @@ import ./history { superseded_at }
 import ./latency { Verdict }
 import ./micros { Micros, format }
 import ./plan { Plan }
+import ./task_file { Change }
 import ./task_set { TaskSet }
 import ./tracker { Delay }
 import ./trail
@@ -20,7 +21,26 @@ pub type Swaps =
   | single(List<Advice?>)  // There's an item for each chain of the new set.
   | planned(Plan)
 
-pub fn text(comparison: Comparison, swaps: Swaps, with_trails: Bool) -> Text {
+// Lists the swaps in the report's order. One that several chains share is listed only at the first.
+pub fn Swaps.in_order(self) -> List<Swap> {
+  match self {
+    :not_tried => []
+    :planned(plan) => plan.swaps
+    :single(found) => {
+      var swaps = List<Swap>()
+      for item in found {
+        if item is some(best) { swaps.push_unique(best.swap) }
+      }
+
+      swaps
+    }
+  }
+}
+
+// A copy of the new set's file that has been written.
+pub data Saved { file_name: Text, changes: List<Change> }
+
+pub fn text(comparison: Comparison, swaps: Swaps, with_trails: Bool, saved: Saved?) -> Text {
   // Every chain with no output is flagged by name.
   claim every chain in 0..comparison.after.set.chains.size {
     flags_if_silent(result, comparison, chain)
@@ -41,6 +61,7 @@ pub fn text(comparison: Comparison, swaps: Swaps, with_trails: Bool) -> Text {
   }
 
   if swaps is :planned(plan) { sections.push(plan_section(comparison.after.set, plan)) }
+  if saved is some(file) { sections.push(saved_line(comparison.after.set, file)) }
   sections.push("Troubled chains: {troubled_names(comparison)}\n")
 
   sections.join("\n")
@@ -61,6 +82,12 @@ fn plan_section(new_set: TaskSet, plan: Plan) -> Text {
 
   if plan.swaps.is_empty() { out.add("  No swaps.\n") }
   out + "  Still troubled: {troubled_names(plan.rerun)}\n"
+}
+
+fn saved_line(new_set: TaskSet, saved: Saved) -> Text {
+  changes =
+    saved.changes.map(change => "{new_set.tasks[change.task].name} {change.from} -> {change.to}")
+  "Saved {saved.file_name}: {if changes.is_empty() { "no changes" } else { changes.join(", ") }}.\n"
 }
 
 spec fn flags_if_silent(shown: [u8], comparison: Comparison, chain: Size) -> Bool {
