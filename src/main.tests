@@ -1289,3 +1289,27 @@ test "if the file can't be saved, the report has no Saved line, and the exit cod
     }
   })
 }
+
+test "--save writes the plain model's set, and adds just its line to the report" (
+  seed: u64,
+  update: u64,
+) with scenarios {
+  set = each(samples.random_set(seed), samples.roomy_set(seed))
+  (old_set, new_set) = samples.budgeted_update(set, update)
+  (old_run, new_run) = (Run(old_set, 100), Run(new_set, 100))
+  (option, tuned) = each(
+    ("", plain_rules.with_every_swap(old_run, new_run)),
+    ("--plan", plain_rules.plan(old_run, new_run).1.set),
+  )
+  line = plain_report.saved_line("./new", new_set.tasks, tuned.tasks)
+  with_tool(() => {
+    new_text = samples.untidy_text(new_set, seed)
+    unsaved = run_on(samples.file_text(old_set), new_text, "--for 100us {option}")
+    expect read_file("new") == new_text
+
+    stdout = unsaved.stdout.replace("\nTroubled chains: ", "\n{line}\n\nTroubled chains: ")
+    expect run_command("old new --for 100us {option} --save ./new")
+      == CommandResult { ..unsaved, stdout }
+    expect read_file("new") == samples.untidy_text(new_set, seed, now: tuned)
+  })
+}

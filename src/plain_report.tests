@@ -244,3 +244,14 @@ pub fn exit_code(old_run: Run, new_run: Run) -> u8 {
   demand = new_run.set.tasks.sum(task => cycle / task.period * task.run)
   if demand > cycle or not new_run.misses.is_empty() { 1 } else { 0 }
 }
+
+pub fn saved_line(file_name: Str, given: [Task], saved: [Task]) -> Text {
+  var text = "Saved {file_name}:"
+  for position, task in given {
+    if saved[position] != task {
+      text.add(" {task.name} {task.priority} -> {saved[position].priority},")
+    }
+  }
+
+  if saved == given { "{text} no changes." } else { "{text.trim_suffix(",")}." }
+}

@@ -186,3 +186,15 @@ pub fn plan(old_run: Run, new_run: Run) -> (List<(Int, Int)>, Run) {
 
   (steps, so_far)
 }
+
+// Returns the set that --save writes without --plan.
+pub fn with_every_swap(old_run: Run, new_run: Run) -> TaskSet {
+  swaps = List.filled_by(new_run.set.chains.size, chain => best_swap(old_run, new_run, chain))
+  var so_far = copy new_run
+  for chain, found in swaps {
+    (first, second) = found else continue
+    if swaps.find(found) == chain { so_far = so_far.with_swap(first, second) }
+  }
+
+  so_far.set
+}
