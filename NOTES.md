@@ -1,7 +1,7 @@
 # Notes
 
 ## Open questions about the spec
-- Should `--save` without `--plan` warn or refuse if its swaps don't work together? Each was rerun alone, on the new set as given, which is all that rules 4 and 5 cover. Together they can make a job late or leave a chain troubled. For now it saves them all, as asked, and doesn't rerun the result.
+- Should `--save` without `--plan` refuse swaps that don't work together? Each was rerun alone, on the new set as given, which is all that rules 4 and 5 cover. Together they can make a job late or leave a chain troubled. For now it saves them all, as asked, and warns on standard error if a job is newly late. That changes neither the report nor the exit code, and there's no warning for a chain that gets slower or stops.
 
 ## Rules that must always hold
 1. Every age that I'm shown comes from a real sequence of reads and writes, and is exactly the output's time minus the sample's time.

@@ -4,7 +4,7 @@
 import cli
 import io
 import system
-import ./comparison { Comparison }
+import ./comparison { Comparison, Version }
 import ./history
 import ./micros { Span }
 import ./plan { Plan }
@@ -102,10 +102,14 @@ fn try_swaps(options: Options, comparison: Comparison) -> report.Swaps {
 }
 
 // Returns none if the file couldn't be written, after saying why.
-fn save(file: cli.File, tuned: Tuned) -> report.Saved? {
+fn save(file: cli.File, base: Version, tuned: Tuned) -> report.Saved? {
   io.save(file.path(), tuned.text) catch e {
     Log.line("how-old: couldn't save {system.unquoted_line(e.unquoted())}")
     return none
+  }
+
+  if tuned.adds_a_miss(base) {
+    Log.line("how-old: warning: together, the saved swaps add a missed deadline. Try --plan.")
   }
 
   report.Saved { file_name: file.text(), changes: tuned.changes }
@@ -166,7 +170,7 @@ fn main() -> u8 {
 
   swaps = try_swaps(options, comparison)
   saved = if options.save is some(file) {
-    save(file, Tuned(new_text, comparison.after.set, swaps.in_order()))
+    save(file, comparison.after, Tuned(new_text, comparison.after.set, swaps.in_order()))
   } else {
     none
   }

@@ -1290,6 +1290,31 @@ test "if the file can't be saved, the report has no Saved line, and the exit cod
   })
 }
 
+const late_warning =
+  "how-old: warning: together, the saved swaps add a missed deadline. Try --plan.\n"
+
+fn in_a_row(a: Int, b: Int, c: Int, deadline: Str) -> Text {
+  """
+    task a period=10ms run=1ms priority={a} deadline={deadline} writes=x
+    task b period=10ms run=1ms priority={b} reads=x writes=y
+    task c period=10ms run=1ms priority={c} reads=y
+    chain bc: b -> c
+    chain ab: a -> b
+    """
+}
+
+test "swaps that share a task are saved in turn, with a warning if that makes a job late"
+    with scenarios {
+  // The swaps are of b and c, and then of a and c. They leave a to finish last, after 3ms.
+  (deadline, warning) = each(("3ms", ""), ("2ms", late_warning[..]))
+  with_tool(() => {
+    result = run_on(in_a_row(2, 1, 3, deadline), in_a_row(3, 1, 2, deadline), "--save tuned")
+    expect_line(result, 1, "Saved tuned: a 3 -> 1, b 1 -> 2, c 2 -> 3.")
+    expect result.stderr == warning
+    expect read_file("tuned") == in_a_row(1, 2, 3, deadline)
+  })
+}
+
 test "--save writes the plain model's set, and adds just its line to the report" (
   seed: u64,
   update: u64,
@@ -1302,6 +1327,12 @@ test "--save writes the plain model's set, and adds just its line to the report"
     ("--plan", plain_rules.plan(old_run, new_run).1.set),
   )
   line = plain_report.saved_line("./new", new_set.tasks, tuned.tasks)
+  stderr = if Run(tuned, 100).misses.all(job => new_run.misses.has(job)) {
+    ""
+  } else {
+    late_warning
+  }
+
   with_tool(() => {
     new_text = samples.untidy_text(new_set, seed)
     unsaved = run_on(samples.file_text(old_set), new_text, "--for 100us {option}")
@@ -1309,7 +1340,7 @@ test "--save writes the plain model's set, and adds just its line to the report"
 
     stdout = unsaved.stdout.replace("\nTroubled chains: ", "\n{line}\n\nTroubled chains: ")
     expect run_command("old new --for 100us {option} --save ./new")
-      == CommandResult { ..unsaved, stdout }
+      == CommandResult { ..unsaved, stdout, stderr }
     expect read_file("new") == samples.untidy_text(new_set, seed, now: tuned)
   })
 }

@@ -1,10 +1,15 @@
 // Makes the recommended swaps in a copy of a task file.
 import ./advice { Swap }
+import ./comparison { Version }
 import ./task_file { Change }
 import ./task_set { TaskSet }
 
-// The copy, and how it differs from the original. Only this module can put the two together.
-pub type Tuned { pub readonly text: Text, pub readonly changes: List<Change> }
+// Only this module can put a copy together with what's said about it.
+pub type Tuned {
+  pub readonly text: Text,
+  pub readonly set: TaskSet,           // What the copy is read as.
+  pub readonly changes: List<Change>,  // How it differs from the original.
+}
 
 // `set` is what `text` was read as.
 pub fn Tuned.new(text: Str, set: TaskSet, swaps: [Swap]) -> Tuned {
@@ -17,7 +22,13 @@ pub fn Tuned.new(text: Str, set: TaskSet, swaps: [Swap]) -> Tuned {
   // The copy may replace the only original, so it's read back first.
   read_back = task_file.parse(tuned) catch _ { panic("the copy is a task file") }
   if read_back != swapped { panic("the copy has just the swaps made") }
-  Tuned { text: tuned, changes }
+  Tuned { text: tuned, set: swapped, changes }
+}
+
+// Single swaps are each approved alone, so together they can make a job late. `base` is the run of
+// the original.
+pub fn Tuned.adds_a_miss(self, base: Version) -> Bool {
+  not @changes.is_empty() and advice.adds_a_miss(base, Version(@set, base.outcome.end))
 }
 
 fn changes_between(before: TaskSet, after: TaskSet) -> List<Change> {
