@@ -1,5 +1,5 @@
 // These tests run the real main on a simulated machine.
-import server/scenarios { CommandResult, read_file, run_command, write_file }
+import server/scenarios { CommandResult, main_host, read_file, run_command, write_file }
 import ./micros
 import ./plain_report
 import ./plain_rules { Run }
@@ -1342,5 +1342,55 @@ test "--save writes the plain model's set, and adds just its line to the report"
     expect run_command("old new --for 100us {option} --save ./new")
       == CommandResult { ..unsaved, stdout, stderr }
     expect read_file("new") == samples.untidy_text(new_set, seed, now: tuned)
+  })
+}
+
+fn file_names() -> List<Text> { main_host().edit_disk(disk => disk.files.keys().sorted()) }
+
+test "no file is written without --save, or by a run that exits with 2" with scenarios {
+  (new_text, options, exit_code) = each(
+    (motor_first[..], "", 1),
+    (motor_first[..], "--plan", 1),
+    (motor_first[..], "--save old --no-swaps", 2),
+    (motor_first[..], "--save tuned --for 0ms", 2),
+    ("chain drive: pedal", "--save old", 2),
+  )
+  with_tool(() => {
+    expect run_on(pedal_first, new_text, options).exit_code == exit_code
+    expect file_names() == ["new", "old"]
+    expect read_file("old") == pedal_first and read_file("new") == new_text
+  })
+}
+
+test "a full disk leaves the file as it was, and exits with 3 even if all is well" with scenarios {
+  new_text = each(motor_first, pedal_first)
+  with_tool(() => {
+    unsaved = run_on(pedal_first, new_text)
+    main_host().edit_disk(disk => disk.free_bytes = 10)
+    expect run_command("old new --save new") == CommandResult {
+      exit_code: 3,
+      stdout: unsaved.stdout,
+      stderr: "how-old: couldn't save new: the disk is full\n",
+    }
+
+    expect read_file("new") == new_text and file_names() == ["new", "old"]
+  })
+}
+
+test "a kill, a power loss or a failing disk never leaves the file half written" with scenarios {
+  file = each("new", "tuned")
+  with_tool(() => {
+    // With the second old set, the exit code is 0, and the check then requires the save to last.
+    write_file("old", each(pedal_first, motor_first))
+    write_file("new", motor_first)
+    scenarios.check_all_or_nothing("old new --save {file}")
+  })
+}
+
+test "two runs may save the same file at once" with scenarios {
+  with_tool(() => {
+    write_file("old", pedal_first)
+    write_file("new", motor_first)
+    scenarios.check_concurrent("old new --save tuned", "old old --save tuned")
   })
 }

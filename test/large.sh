@@ -26,10 +26,16 @@ task_set 720 > new
 
 # This tries all 7,140 swaps.
 code=0
-"$PROGRAM" old new --trace > report || code=$?
+"$PROGRAM" old new --trace --save tuned > report || code=$?
 [ "$code" = 1 ]
 grep -q '^new: load 72.0%, no deadline missed$' report
 [ "$(grep -c '^chain ' report)" = 24 ]
+
+# Making the changes in the Saved line by hand has to give the saved file.
+awk '/^Saved / { gsub(/[,.]/, ""); for (i = 3; i < NF; i += 4) to[$i] = $(i + 3) }
+  /^task / { if ($2 in to) sub(/priority=[0-9]+/, "priority=" to[$2]) }
+  FILENAME == "new"' report new | cmp - tuned
+grep -q '^Saved tuned: t' report
 
 # Make the first recommended swap by hand. It has to give the ages that were promised, with no miss.
 set -- $(awk '/^chain /{ chain = $2 } /^  swap  /{ row = $2 " " $3 " " $4 }
@@ -39,18 +45,20 @@ sed -e "/^task $2 /s/priority=$3/priority=$5/" -e "/^task $4 /s/priority=$5/prio
 grep -q '^new: load 72.0%, no deadline missed$' rerun
 grep -A4 "^chain $1 faster" rerun | grep -q "^  new  *$6  *$7  *$8 "
 
-# Follow a long plan by hand. It has to give the rows and the troubled chains that were promised.
+# Follow a long plan by hand. It has to give the saved file, and the rows and the troubled chains
+# that were promised.
 task_set 600 60 > old60
 task_set 720 60 > new60
 echo 'budget c0 age=10s reaction=10s' >> old60
 code=0
-"$PROGRAM" old60 new60 --plan > plan || code=$?
+"$PROGRAM" old60 new60 --plan --save saved > plan || code=$?
 [ "$code" = 1 ]
 grep -q '^chain c0: slower, within budget$' plan
 grep -q '^  5\. Swap ' plan
 awk '/^  [0-9]+\. Swap /{ gsub(/[()]|\.$/, ""); to[$6] = $10; to[$9] = $7 }
   /^task / { if ($2 in to) sub(/priority=[0-9]+/, "priority=" to[$2]); print }
   FILENAME == "new60" && /^chain /' plan new60 > followed
+cmp followed saved
 "$PROGRAM" old60 followed --no-swaps > rerun || [ $? = 1 ]
 grep -q '^new: load 72.0%, no deadline missed$' rerun
 rows() { awk -v label="$1" '$1 == label { $1 = ""; print }' "$2"; }

@@ -28,6 +28,23 @@ expect_text out 'Swap the priorities of motor (50) and traction (45).'
 expect_exit 0 "$examples/old.tasks" "$examples/old.tasks"
 expect_text out 'Troubled chains: none'
 
+# Saving over the new file, through a link, changes two numbers and keeps the link and the mode.
+cp "$examples/new.tasks" new
+chmod 640 new
+ln -s new link
+expect_exit 1 "$examples/old.tasks" new --save link
+expect_text out 'Saved link: motor 50 -> 45, traction 45 -> 50.'
+sed -e '/^task motor /s/=50/=45/' -e '/^task traction /s/=45/=50/' "$examples/new.tasks" | cmp - new
+[ -L link ]
+[ "$(ls -l new | cut -c 1-10)" = -rw-r----- ]
+
+mkdir folder
+for file in new/tuned missing/tuned folder; do
+  expect_exit 3 new new --save "$file"
+  expect_text err "couldn't save $file: "
+  "$PROGRAM" new new | cmp - out
+done
+
 expect_exit 2 missing missing
 expect_text err 'no such file or folder'
 
