@@ -160,6 +160,30 @@ fn main() -> u8 {
     or io.with_stdout failed _
     or any report.text returned text { io.printed() == text }
 
+  // The only write is one whole save, to the file that --save names. Bad input never gets there.
+  claim never uses files except [files.read, io.save]
+  claim io.save.calls.size <= 1
+  claim before io.save(path, _, _) {
+    any cli.read<Options> returned given { given.save is some(file) and path == file.path() }
+  }
+
+  claim if result == 2 { io.save never called }
+
+  // What's saved is the tuned copy of the text that was compared.
+  claim before Tuned.new(text, set, _) {
+    last compare returned made and text == made.new_text and set == made.comparison.after.set
+  }
+
+  claim before io.save(_, contents, _) { last Tuned.new returned tuned and contents == tuned.text }
+
+  // The report is told of a save exactly if one succeeded, and is given that copy's changes.
+  claim before report.text(_, _, _, saved) {
+    (saved is not none) == (io.save returned _)
+      and if saved is some(file) {
+        last Tuned.new returned tuned and file.changes == tuned.changes
+      }
+  }
+
   // Apart from --help, nothing passes without being compared.
   claim if result == 0 { compare returned _ or cli.read<Options> failed _ }
 

@@ -78,7 +78,7 @@ fn make_step(base: Version, limits: [Limits], chain: Size, swap: Swap) -> Versio
 }
 
 // The two sets differ only in their priorities, which have moved as the swaps say.
-spec fn is_swapped(set: TaskSet, swaps: [Swap], swapped: TaskSet) -> Bool {
+pub spec fn is_swapped(set: TaskSet, swaps: [Swap], swapped: TaskSet) -> Bool {
   swapped.chains == set.chains
     and swapped.tasks.size == set.tasks.size
     and every position, task in set.tasks {

@@ -178,15 +178,31 @@ pub data Change { task: Size, from: Int, to: Int }
 // Returns a text that `parse` has accepted, with these changes made and every other byte kept. The
 // changes have to be in the order of their tasks.
 pub fn with_changes(text: Str, changes: [Change]) -> Text {
+  claim result == spliced(text, priority_places(text), changes, text.size)
+  claim if changes.is_empty() { result == text }
+
   places = priority_places(text)
   var out = "", done = 0
-  for change in changes {
+  for at, change in changes {
+    invariant every end in done..=text.size {
+      spliced(text, places, changes[..at], end) == out.bytes + text.bytes[done..end]
+    }
+
     place = places[change.task]
     out.add("{text[done..place.start]}{change.to}")
     done = place.end
   }
 
   out + text[done..]
+}
+
+// The text up to `end`, with each change's number in its task's place.
+spec fn spliced(text: [u8], places: [Place], changes: [Change], end: Int) -> [u8] {
+  last = changes.last() else return text.slice(0, end) else []
+  place = places.get(last.task) else return []
+  spliced(text, places, changes[..changes.size - 1], place.start)
+    + "{last.to}".bytes
+    + (text.slice(place.end, end) else [])
 }
 
 data Place { start: Size, end: Size }
@@ -198,6 +214,13 @@ const line_endings = ascii_set("\r\n")
 // Finds the value of each task's priority. No name can have an `=` in it, so outside comments, the
 // key is written just once for each task.
 fn priority_places(text: [u8]) -> List<Place> {
+  // A place follows the key, and has nothing but signs and digits.
+  claim every place in result {
+    place.start <= place.end <= text.size
+      and text[..place.start].ends_with(priority_key)
+      and every at in place.start..place.end { number_characters.has(text[at]) }
+  }
+
   var places = List<Place>(), at = 0
   while at < text.size {
     rest = text[at..]

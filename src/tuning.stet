@@ -1,6 +1,7 @@
 // Makes the recommended swaps in a copy of a task file.
 import ./advice { Swap }
 import ./comparison { Version }
+import ./plan
 import ./task_file { Change }
 import ./task_set { TaskSet }
 
@@ -13,8 +14,21 @@ pub type Tuned {
 
 // `set` is what `text` was read as.
 pub fn Tuned.new(text: Str, set: TaskSet, swaps: [Swap]) -> Tuned {
+  // The copy reads as the set with just these swaps made in order.
+  claim task_file.parse(result.text) returns read_as and read_as == result.set
+  claim plan.is_swapped(set, swaps, result.set)
+
+  // The changes are all that's written, and they're exactly the priorities that differ.
+  claim result.text == task_file.with_changes(text, result.changes)
+  claim lists_changes(result.changes, set, result.set)
+  claim if swaps.is_empty() { result.text == text }
+
   var swapped = copy set
-  for swap in swaps { swapped = swap.apply(swapped) }
+  for at, swap in swaps {
+    invariant plan.is_swapped(set, swaps[..at], swapped)
+
+    swapped = swap.apply(swapped)
+  }
 
   changes = changes_between(set, swapped)
   tuned = task_file.with_changes(text, changes)
@@ -31,7 +45,26 @@ pub fn Tuned.adds_a_miss(self, base: Version) -> Bool {
   not @changes.is_empty() and advice.adds_a_miss(base, Version(@set, base.outcome.end))
 }
 
+// Each task whose priority differs is listed once, in the set's order, and no other is.
+spec fn lists_changes(changes: [Change], before: TaskSet, after: TaskSet) -> Bool {
+  before.tasks.size == after.tasks.size
+    and (every at in 1..changes.size { changes[at - 1].task < changes[at].task })
+    and (every change in changes {
+      change.task < before.tasks.size
+        and change.from == before.tasks[change.task].priority
+        and change.to == after.tasks[change.task].priority
+        and change.from != change.to
+    })
+    and every position, task in before.tasks {
+      task.priority == after.tasks[position].priority
+        or any change in changes { change.task == position }
+    }
+}
+
 fn changes_between(before: TaskSet, after: TaskSet) -> List<Change> {
+  require before.tasks.size == after.tasks.size
+  claim lists_changes(result, before, after)
+
   var changes = List<Change>()
   for position, task in before.tasks {
     to = after.tasks[position].priority
