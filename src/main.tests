@@ -1315,6 +1315,15 @@ test "swaps that share a task are saved in turn, with a warning if that makes a 
   })
 }
 
+test "there's no warning for a job that was late already" with scenarios {
+  late = "{motor_first}\ntask log period=10ms run=2ms priority=0 deadline=1ms"
+  with_tool(() => {
+    result = run_on(pedal_first, late, "--save tuned")
+    expect_line(result, 1, "Saved tuned: pedal 9 -> 10, motor 10 -> 9.")
+    expect result.stdout.contains("DEADLINES MISSED") and result.stderr == ""
+  })
+}
+
 test "--save writes the plain model's set, and adds just its line to the report" (
   seed: u64,
   update: u64,
