@@ -1315,6 +1315,182 @@ test "swaps that share a task are saved in turn, with a warning if that makes a 
   })
 }
 
+test "a swap that would make a job late after an earlier one is left out" with scenarios {
+  report = """
+    Ran each task set for 70ms.
+    old: load 30.0%, no deadline missed
+    new: load 30.0%, no deadline missed
+
+    chain bc: SLOWER
+      b -> c
+            best age  worst age  worst reaction  overwritten unread
+      old        9ms        9ms            19ms              0 of 7
+      new       10ms       10ms            20ms              0 of 7
+      swap       2ms        2ms            12ms              0 of 7
+      Swap the priorities of b (1) and c (2). The rerun adds no missed deadline.
+
+    chain ab: SLOWER
+      a -> b
+            best age  worst age  worst reaction  overwritten unread
+      old        2ms        2ms            12ms              0 of 7
+      new        3ms        3ms            13ms              0 of 7
+      swap       2ms        2ms            12ms              0 of 7
+      Swap the priorities of a (3) and c (2). The rerun adds no missed deadline.
+
+    Left out the swap of a and c. Try --plan.
+    Saved tuned: b 1 -> 2, c 2 -> 1.
+
+    Troubled chains: bc, ab
+
+    """
+  rerun = """
+    Ran each task set for 70ms.
+    old: load 30.0%, no deadline missed
+    new: load 30.0%, no deadline missed
+
+    chain bc: faster
+      b -> c
+           best age  worst age  worst reaction  overwritten unread
+      old      10ms       10ms            20ms              0 of 7
+      new       2ms        2ms            12ms              0 of 7
+
+    chain ab: faster
+      a -> b
+           best age  worst age  worst reaction  overwritten unread
+      old       3ms        3ms            13ms              0 of 7
+      new       2ms        2ms            12ms              0 of 7
+
+    Troubled chains: none
+
+    """
+  with_tool(() => {
+    expect run_on(in_a_row(2, 1, 3, "2ms"), in_a_row(3, 1, 2, "2ms"), "--save tuned")
+      == CommandResult { exit_code: 1, stdout: report }
+    expect run_command("new tuned --no-swaps") == CommandResult { exit_code: 0, stdout: rerun }
+  })
+}
+
+test "a swap that would stop a chain after an earlier one is left out" with scenarios {
+  old_text = """
+    task a period=12ms run=3ms priority=0 deadline=39ms reads=z writes=x,y
+    task b period=12ms run=2ms priority=5 offset=81ms reads=x writes=y
+    task c period=13ms run=5ms priority=5 offset=11ms reads=y writes=z
+    chain one: a
+    chain loop: c -> a -> b -> c
+    budget loop age=63ms
+    """
+  new_text = old_text.replace("priority=5 offset=81ms", "priority=4 offset=37ms")
+  report = """
+    Ran each task set for 757ms.
+    old: load 80.1%, no deadline missed
+    new: load 80.1%, no deadline missed
+
+    chain one: SLOWER
+      a
+            best age  worst age  worst reaction  overwritten unread
+      old        3ms        8ms            20ms             0 of 63
+      new        3ms       10ms            22ms             0 of 63
+      swap       3ms        3ms            15ms             0 of 63
+      Swap the priorities of a (0) and c (5). The rerun adds no missed deadline.
+      But it slows loop: worst age 31ms -> 36ms, worst reaction 174ms -> 49ms.
+
+    chain loop: SLOWER
+      c -> a -> b -> c
+            best age  worst age  worst reaction  overwritten unread
+      old       17ms       31ms           124ms            36 of 58
+      new       31ms       31ms           174ms            46 of 58
+      swap      18ms       31ms            70ms            16 of 58
+      old: 4 samples overwritten in x, unread by b
+      old: 32 samples overwritten in y, unread by c
+      new: 1 sample overwritten in x, unread by b
+      new: 45 samples overwritten in y, unread by c
+      swap: 1 sample overwritten in x, unread by b
+      swap: 15 samples overwritten in y, unread by c
+      Budget: age 63ms (32ms spare).
+      Swap the priorities of a (0) and b (4). The rerun adds no missed deadline.
+
+    Left out the swap of a and b. Try --plan.
+    Saved tuned: a 0 -> 5, c 5 -> 0.
+
+    Troubled chains: one, loop
+
+    """
+  with_tool(() => {
+    expect run_on(old_text, new_text, "--save tuned")
+      == CommandResult { exit_code: 1, stdout: report }
+  })
+}
+
+test "saving goes on after a swap is left out" with scenarios {
+  old_text = """
+    task a period=10ms run=1ms priority=2 writes=x
+    task b period=10ms run=1ms priority=1 reads=x writes=y
+    task c period=10ms run=1ms priority=3 reads=y
+    task pedal period=10ms run=1ms priority=21 offset=5ms writes=position
+    task motor period=10ms run=1ms priority=20 offset=5ms reads=position
+    chain bc: b -> c
+    chain ab: a -> b
+    chain drive: pedal -> motor
+    """
+  new_text = """
+    task a period=10ms run=1ms priority=3 writes=x
+    task b period=10ms run=1ms priority=1 reads=x writes=y
+    task c period=10ms run=1ms priority=2 reads=y
+    task pedal period=10ms run=1ms priority=20 offset=5ms writes=position
+    task motor period=10ms run=1ms priority=21 offset=5ms reads=position
+    chain bc: b -> c
+    chain ab: a -> b
+    chain drive: pedal -> motor
+    """
+  report = """
+    Ran each task set for 80ms.
+    old: load 50.0%, no deadline missed
+    new: load 50.0%, no deadline missed
+
+    chain bc: SLOWER
+      b -> c
+            best age  worst age  worst reaction  overwritten unread
+      old        9ms        9ms            19ms              0 of 8
+      new       10ms       10ms            20ms              0 of 8
+      swap       2ms        2ms            12ms              0 of 8
+      Swap the priorities of b (1) and c (2). The rerun adds no missed deadline.
+
+    chain ab: SLOWER
+      a -> b
+            best age  worst age  worst reaction  overwritten unread
+      old        2ms        2ms            12ms              0 of 8
+      new        3ms        3ms            13ms              0 of 8
+      swap       2ms        2ms            12ms              0 of 8
+      Swap the priorities of a (3) and c (2). The rerun adds no missed deadline.
+
+    chain drive: SLOWER
+      pedal -> motor
+            best age  worst age  worst reaction  overwritten unread
+      old        2ms        2ms            12ms              0 of 8
+      new       10ms       10ms            20ms              0 of 8
+      swap       2ms        2ms            12ms              0 of 8
+      Swap the priorities of pedal (20) and motor (21). The rerun adds no missed deadline.
+
+    Left out the swap of a and c. Try --plan.
+    Saved tuned: b 1 -> 2, c 2 -> 1, pedal 20 -> 21, motor 21 -> 20.
+
+    Troubled chains: bc, ab, drive
+
+    """
+  with_tool(() => {
+    expect run_on(old_text, new_text, "--save tuned")
+      == CommandResult { exit_code: 1, stdout: report }
+  })
+}
+
+test "if the save fails, no swap is said to be left out" with scenarios {
+  with_tool(() => {
+    unsaved = run_on(in_a_row(2, 1, 3, "2ms"), in_a_row(3, 1, 2, "2ms"))
+    failed = run_command("old new --save old/tuned")
+    expect failed.exit_code == 3 and failed.stdout == unsaved.stdout
+  })
+}
+
 test "there's no warning for a job that was late already" with scenarios {
   late = "{motor_first}\ntask log period=10ms run=2ms priority=0 deadline=1ms"
   with_tool(() => {
