@@ -4,6 +4,7 @@ import ./micros
 import ./plain_report
 import ./plain_rules { Run }
 import ./samples
+import ./task_file
 import ./task_set { TaskSet }
 
 const pair = """
@@ -1527,6 +1528,29 @@ test "--save writes the plain model's set, and adds just its line to the report"
     expect run_command("old new --for 100us {option} --save ./new")
       == CommandResult { ..unsaved, stdout, stderr }
     expect read_file("new") == samples.untidy_text(new_set, seed, now: tuned)
+  })
+}
+
+test "in a saved file, no job is newly late, and no chain is stopped or slower unannounced" (
+  seed: u64,
+  update: u64,
+) with scenarios {
+  set = each(samples.contested_set(seed), samples.roomy_set(seed))
+  (old_set, new_set) = samples.budgeted_update(set, update)
+  option = each("", "--plan")
+  with_tool(() => {
+    (old_text, new_text) = (samples.file_text(old_set), samples.file_text(new_set))
+    report = run_on(old_text, new_text, "--for 100us {option} --save tuned").stdout
+    given = Run(new_set, 100)
+    saved = Run(task_file.parse(read_file("tuned") else panic("it was saved")), 100)
+    expect saved.misses.all(job => given.misses.has(job))
+    expect not plain_rules.stops_a_chain(given, saved)
+    for position, chain in new_set.chains {
+      if plain_rules.is_slower(given.latencies[position], saved.latencies[position]) {
+        expect report.contains("  But it slows {chain.name}: ")
+          or plain_report.plan_rows_in(report) == plain_report.plan_rows(saved)
+      }
+    }
   })
 }
 

@@ -100,16 +100,21 @@ pub fn may_recommend(base: Run, rerun: Run, chain: Size) -> Bool {
     return false
   }
 
-  for other, latency in base.latencies {
-    match (latency, rerun.latencies[other]) {
-      (:flowing(_, _), :silent | :stalled(_, _)) | (:stalled(_, _), :silent) => return false
+  not stops_a_chain(base, rerun) and rerun.misses.all(job => base.misses.has(job))
+}
+
+// Making a stalled chain wait longer counts too.
+pub fn stops_a_chain(base: Run, rerun: Run) -> Bool {
+  for chain, latency in base.latencies {
+    match (latency, rerun.latencies[chain]) {
+      (:flowing(_, _), :silent | :stalled(_, _)) | (:stalled(_, _), :silent) => return true
       (:stalled(_, old_wait), :stalled(_, waited) | :flowing(_, waited)) if waited > old_wait =>
-        return false
+        return true
       else => {}
     }
   }
 
-  rerun.misses.all(job => base.misses.has(job))
+  false
 }
 
 // Returns the two tasks of the best swap for a troubled chain, by rerunning every pair in full.

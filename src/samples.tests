@@ -106,6 +106,24 @@ pub fn roomy_set(seed: u64) -> TaskSet {
   TaskSet { tasks, chains }
 }
 
+// Makes a set with many short chains through a few tasks, some with tight deadlines or a shared
+// buffer. So its recommended swaps often share a task, and undo or spoil each other.
+pub fn contested_set(seed: u64) -> TaskSet {
+  var rng = random.new(seed), set = roomy_set(seed)
+  count = set.tasks.size
+  for edit task in set.tasks {
+    if rng.chance(0.3) { task.deadline = task.run + rng.below(count) }
+    if rng.chance(0.2) { task.writes.push_unique("b{rng.below(count)}") }
+  }
+
+  set.chains = List.filled_by(3 + rng.below(6), position => Chain {
+    name: "c{position}",
+    tasks: List.filled_by(1 + rng.below(3), _ => rng.below(count)),
+  })
+
+  set
+}
+
 // A set of 18 tasks, in which pedal and motor have the top two priorities.
 pub fn crowd(pedal: Size, motor: Size, is_backward: Bool) -> TaskSet {
   var lines: List<Text> = List.filled_by(18, at => "task t{at} period=100us run=1us priority={at}")
