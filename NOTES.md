@@ -1,14 +1,14 @@
 # Notes
 
 ## Open questions about the spec
-- Should `--save` without `--plan` refuse swaps that don't work together? Each was rerun alone, on the new set as given, which is all that rules 4 and 5 cover. Together they can make a job late or leave a chain troubled. For now it saves them all, as asked, and warns on standard error if a job is newly late. That changes neither the report nor the exit code, and there's no warning for a chain that gets slower or stops.
+None.
 
 ## Rules that must always hold
 1. Every age that I'm shown comes from a real sequence of reads and writes, and is exactly the output's time minus the sample's time.
 2. No output in the run was older than the worst age that I'm shown, or younger than the best.
 3. A chain that never produces output is flagged, and never passes as a fast one.
-4. A swap is recommended only if its rerun shortens the chain. A plan's step shortens a chain that the steps before it left troubled.
-5. A recommended swap never makes a job miss a deadline that it met before, for as long as the run lasts.
+4. A swap is recommended only if its rerun shortens the chain. A plan's step shortens a chain that the steps before it left troubled. A single swap is saved only if, after the swaps saved before it, it shortens a chain that it's recommended for.
+5. A recommended swap never makes a job miss a deadline that it met before, for as long as the run lasts. Nor do the saved swaps together.
 6. The processor always runs the most urgent job that's ready. A job reads when it first runs, and publishes when it finishes.
 7. The worst reaction that I'm shown is a real sample's, and no sample that got through waited longer.
 8. Outside a plan, a swap that shortens the chain is refused only if it makes a job late, stops another chain, or makes a stalled one wait longer.
@@ -21,6 +21,7 @@
 15. The saved file differs from the new one just as the `Saved` line says, and in no other way.
 16. The file that `--save` names is never left half written.
 17. No file is written without `--save`, or by a run that exits with 2.
+18. In a saved file, no job is newly late, and no chain is stopped, or slower unless the report shows it.
 
 ## Other rules
 - A chain of the new set is troubled if it never produces output, stalls, or has a worst age or worst reaction that's over its limit, by any amount. A measure's limit is its budget, or else the old set's figure, if there is one. If the old chain stalled, its worst age and its wait are those figures, so an update that revives a dead chain is slower if it exceeds either. Otherwise it's "recovered", as is a chain that had no output.
@@ -55,7 +56,8 @@
 - Each step of a plan tries every swap on the set so far, for the same length of run. One qualifies if it would be approved alone for a chain that's still troubled, raises no flowing chain's excess, and makes a chain flow or lowers the total excess. A chain that only begins to flow with the swap may have any excess.
 - A step takes the swap that leaves the fewest chains not flowing, then the least total excess, then the closest priorities, then the tasks that are listed first. The plan ends when none qualifies.
 - With `--plan`, the report always has a Plan section, even if no chain is troubled. "Still troubled" includes dropped chains. Titles, `Budget:` lines, the last line and the exit code judge the new set as given.
-- `--save` makes a plan's steps in order, or else the chains' swaps in the report's order. Each exchanges the priorities that its two tasks have by then. A swap that several chains share is made once, at the first of them.
+- `--save` makes a plan's steps in order, or else the chains' swaps in the report's order. Each exchanges the priorities that its two tasks have by then. A swap that several chains share is judged once, at the first of them, and has to shorten only one of them. Once it's saved, no later swap may slow any of them.
+- A single swap is judged for saving against the set so far, and not the new set. So it may not make a job late again that an earlier one rescued, or stop or slow a chain that an earlier one made flow.
 - A task that ends up with the priority that it had isn't in the `Saved` line, and keeps its spelling, such as `+07`. A changed priority is a plain whole number, in the file and in that line.
 - The saved file is a copy of the new file as it was read, when the run began. It replaces whatever FILE holds when the run ends, even if that's the old file or has been edited meanwhile.
 - FILE is saved before the report is printed, so it stays saved if the report is then lost. If it can't be saved, the exit code is 3, whether or not there's trouble.

@@ -118,7 +118,7 @@ pub spec fn keeps_deadlines(base: Version, rerun: Version) -> Bool {
 }
 
 // A chain that flowed still does, and one that had stalled waits no longer.
-spec fn keeps_going(before: Latency, after: Latency) -> Bool {
+pub spec fn keeps_going(before: Latency, after: Latency) -> Bool {
   match before {
     :flowing(_, _) => after is :flowing(_, _)
     :stalled(_, old_wait) =>

@@ -4,6 +4,8 @@
 import cli
 import io
 import system
+import ./advice { Swap }
+import ./combination { Combination }
 import ./comparison { Comparison, Version }
 import ./history
 import ./micros { Span }
@@ -101,18 +103,26 @@ fn try_swaps(options: Options, comparison: Comparison) -> report.Swaps {
   if options.plan { :planned(Plan(comparison)) } else { :single(search.best_swaps(comparison)) }
 }
 
+// Returns the swaps that --save makes, and those that it leaves out.
+fn choose_swaps(base: Version, swaps: report.Swaps) -> (List<Swap>, List<Swap>) {
+  match swaps {
+    :not_tried => ([], [])
+    :planned(plan) => (plan.swaps, [])
+    :single(found) => {
+      combination = Combination(base, found)
+      (combination.swaps, combination.left_out)
+    }
+  }
+}
+
 // Returns none if the file couldn't be written, after saying why.
-fn save(file: cli.File, base: Version, tuned: Tuned) -> report.Saved? {
+fn save(file: cli.File, tuned: Tuned, left_out: [Swap]) -> report.Saved? {
   io.save(file.path(), tuned.text) catch e {
     Log.line("how-old: couldn't save {system.unquoted_line(e.unquoted())}")
     return none
   }
 
-  if tuned.adds_a_miss(base) {
-    Log.line("how-old: warning: together, the saved swaps add a missed deadline. Try --plan.")
-  }
-
-  report.Saved { file_name: file.text(), changes: tuned.changes }
+  report.Saved { file_name: file.text(), changes: tuned.changes, left_out }
 }
 
 fn main() -> u8 {
@@ -176,6 +186,18 @@ fn main() -> u8 {
 
   claim before io.save(_, contents, _) { last Tuned.new returned tuned and contents == tuned.text }
 
+  // Its swaps are those of a plan or a combination for that set, so their claims hold of it.
+  claim before Tuned.new(_, _, chosen) {
+    last compare returned made
+      and (chosen.is_empty()
+        or (last Plan.new(from) returned plan
+          and identical(from, made.comparison)
+          and chosen == plan.swaps)
+        or (last Combination.new(base, _) returned combination
+          and identical(base, made.comparison.after)
+          and chosen == combination.swaps))
+  }
+
   // The report is told of a save exactly if one succeeded, and is given that copy's changes.
   claim before report.text(_, _, _, saved) {
     (saved is not none) == (io.save returned _)
@@ -194,7 +216,8 @@ fn main() -> u8 {
 
   swaps = try_swaps(options, comparison)
   saved = if options.save is some(file) {
-    save(file, comparison.after, Tuned(new_text, comparison.after.set, swaps.in_order()))
+    (chosen, left_out) = choose_swaps(comparison.after, swaps)
+    save(file, Tuned(new_text, comparison.after.set, chosen), left_out)
   } else {
     none
   }

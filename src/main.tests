@@ -1291,9 +1291,6 @@ test "if the file can't be saved, the report has no Saved line, and the exit cod
   })
 }
 
-const late_warning =
-  "how-old: warning: together, the saved swaps add a missed deadline. Try --plan.\n"
-
 fn in_a_row(a: Int, b: Int, c: Int, deadline: Str) -> Text {
   """
     task a period=10ms run=1ms priority={a} deadline={deadline} writes=x
@@ -1304,15 +1301,13 @@ fn in_a_row(a: Int, b: Int, c: Int, deadline: Str) -> Text {
     """
 }
 
-test "swaps that share a task are saved in turn, with a warning if that makes a job late"
+test "a swap that would undo an earlier one's gain is left out, though no job is late"
     with scenarios {
-  // The swaps are of b and c, and then of a and c. They leave a to finish last, after 3ms.
-  (deadline, warning) = each(("3ms", ""), ("2ms", late_warning[..]))
+  // The swaps are of b and c, and then of a and c. Both would leave c to run before b again.
   with_tool(() => {
-    result = run_on(in_a_row(2, 1, 3, deadline), in_a_row(3, 1, 2, deadline), "--save tuned")
-    expect_line(result, 1, "Saved tuned: a 3 -> 1, b 1 -> 2, c 2 -> 3.")
-    expect result.stderr == warning
-    expect read_file("tuned") == in_a_row(1, 2, 3, deadline)
+    result = run_on(in_a_row(2, 1, 3, "3ms"), in_a_row(3, 1, 2, "3ms"), "--save tuned")
+    expect_line(result, 1, "Left out the swap of a and c. Try --plan.")
+    expect result.stderr == "" and read_file("tuned") == in_a_row(3, 2, 1, "3ms")
   })
 }
 
@@ -1492,7 +1487,7 @@ test "if the save fails, no swap is said to be left out" with scenarios {
   })
 }
 
-test "there's no warning for a job that was late already" with scenarios {
+test "a job that was late already doesn't keep a swap from being saved" with scenarios {
   late = "{motor_first}\ntask log period=10ms run=2ms priority=0 deadline=1ms"
   with_tool(() => {
     result = run_on(pedal_first, late, "--save tuned")
@@ -1501,32 +1496,26 @@ test "there's no warning for a job that was late already" with scenarios {
   })
 }
 
-test "--save writes the plain model's set, and adds just its line to the report" (
+test "--save writes the plain model's set, and adds just its lines to the report" (
   seed: u64,
   update: u64,
 ) with scenarios {
-  set = each(samples.random_set(seed), samples.roomy_set(seed))
+  set = each(samples.random_set(seed), samples.roomy_set(seed), samples.contested_set(seed))
   (old_set, new_set) = samples.budgeted_update(set, update)
   (old_run, new_run) = (Run(old_set, 100), Run(new_set, 100))
-  (option, tuned) = each(
-    ("", plain_rules.with_every_swap(old_run, new_run)),
-    ("--plan", plain_rules.plan(old_run, new_run).1.set),
+  (option, (tuned, left_out)) = each(
+    ("", plain_rules.with_saved_swaps(old_run, new_run)),
+    ("--plan", (plain_rules.plan(old_run, new_run).1.set, List<(Int, Int)>())),
   )
-  line = plain_report.saved_line("./new", new_set.tasks, tuned.tasks)
-  stderr = if Run(tuned, 100).misses.all(job => new_run.misses.has(job)) {
-    ""
-  } else {
-    late_warning
-  }
-
+  lines = plain_report.saved_lines("./new", new_set.tasks, tuned.tasks, left_out)
   with_tool(() => {
     new_text = samples.untidy_text(new_set, seed)
     unsaved = run_on(samples.file_text(old_set), new_text, "--for 100us {option}")
     expect read_file("new") == new_text
 
-    stdout = unsaved.stdout.replace("\nTroubled chains: ", "\n{line}\n\nTroubled chains: ")
+    stdout = unsaved.stdout.replace("\nTroubled chains: ", "\n{lines}\n\nTroubled chains: ")
     expect run_command("old new --for 100us {option} --save ./new")
-      == CommandResult { ..unsaved, stdout, stderr }
+      == CommandResult { ..unsaved, stdout }
     expect read_file("new") == samples.untidy_text(new_set, seed, now: tuned)
   })
 }

@@ -245,8 +245,13 @@ pub fn exit_code(old_run: Run, new_run: Run) -> u8 {
   if demand > cycle or not new_run.misses.is_empty() { 1 } else { 0 }
 }
 
-pub fn saved_line(file_name: Str, given: [Task], saved: [Task]) -> Text {
-  var text = "Saved {file_name}:"
+pub fn saved_lines(file_name: Str, given: [Task], saved: [Task], left_out: [(Int, Int)]) -> Text {
+  var text = ""
+  for (first, second) in left_out {
+    text.add("Left out the swap of {given[first].name} and {given[second].name}. Try --plan.\n")
+  }
+
+  text.add("Saved {file_name}:")
   for position, task in given {
     if saved[position] != task {
       text.add(" {task.name} {task.priority} -> {saved[position].priority},")

@@ -192,14 +192,27 @@ pub fn plan(old_run: Run, new_run: Run) -> (List<(Int, Int)>, Run) {
   (steps, so_far)
 }
 
-// Returns the set that --save writes without --plan.
-pub fn with_every_swap(old_run: Run, new_run: Run) -> TaskSet {
-  swaps = List.filled_by(new_run.set.chains.size, chain => best_swap(old_run, new_run, chain))
-  var so_far = copy new_run
-  for chain, found in swaps {
+// Returns the set that --save writes without --plan, and the two tasks of each swap left out.
+pub fn with_saved_swaps(old_run: Run, new_run: Run) -> (TaskSet, List<(Int, Int)>) {
+  chains = List.filled_by(new_run.set.chains.size, chain => Size(chain))
+  swaps = chains.map(chain => best_swap(old_run, new_run, chain))
+  var so_far = copy new_run, mended = List<Size>(), left_out = List<(Int, Int)>()
+  for position, found in swaps {
     (first, second) = found else continue
-    if swaps.find(found) == chain { so_far = so_far.with_swap(first, second) }
+    if swaps.find(found) != position { continue }
+    own = chains.filter(chain => swaps[chain] == found)
+    alone = new_run.with_swap(first, second)
+    named = chains.filter(chain => is_slower(new_run.latencies[chain], alone.latencies[chain]))
+    rerun = so_far.with_swap(first, second)
+    slowed = chains.filter(chain => is_slower(so_far.latencies[chain], rerun.latencies[chain]))
+    if own.any(chain => may_recommend(so_far, rerun, chain))
+        and slowed.all(chain => named.has(chain) and not mended.has(chain)) {
+      so_far = rerun
+      mended += own
+    } else {
+      left_out.push((first, second))
+    }
   }
 
-  so_far.set
+  (so_far.set, left_out)
 }

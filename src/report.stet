@@ -21,24 +21,8 @@ pub type Swaps =
   | single(List<Advice?>)  // There's an item for each chain of the new set.
   | planned(Plan)
 
-// Lists the swaps in the report's order. One that several chains share is listed only at the first.
-pub fn Swaps.in_order(self) -> List<Swap> {
-  match self {
-    :not_tried => []
-    :planned(plan) => plan.swaps
-    :single(found) => {
-      var swaps = List<Swap>()
-      for item in found {
-        if item is some(best) { swaps.push_unique(best.swap) }
-      }
-
-      swaps
-    }
-  }
-}
-
 // A copy of the new set's file that has been written.
-pub data Saved { file_name: Text, changes: List<Change> }
+pub data Saved { file_name: Text, changes: List<Change>, left_out: List<Swap> }
 
 pub fn text(comparison: Comparison, swaps: Swaps, with_trails: Bool, saved: Saved?) -> Text {
   // Every chain with no output is flagged by name.
@@ -61,7 +45,7 @@ pub fn text(comparison: Comparison, swaps: Swaps, with_trails: Bool, saved: Save
   }
 
   if swaps is :planned(plan) { sections.push(plan_section(comparison.after.set, plan)) }
-  if saved is some(file) { sections.push(saved_line(comparison.after.set, file)) }
+  if saved is some(file) { sections.push(saved_section(comparison.after.set, file)) }
   sections.push("Troubled chains: {troubled_names(comparison)}\n")
 
   sections.join("\n")
@@ -82,6 +66,16 @@ fn plan_section(new_set: TaskSet, plan: Plan) -> Text {
 
   if plan.swaps.is_empty() { out.add("  No swaps.\n") }
   out + "  Still troubled: {troubled_names(plan.rerun)}\n"
+}
+
+fn saved_section(new_set: TaskSet, saved: Saved) -> Text {
+  var out = ""
+  for swap in saved.left_out {
+    (first, second) = (new_set.tasks[swap.first].name, new_set.tasks[swap.second].name)
+    out.add("Left out the swap of {first} and {second}. Try --plan.\n")
+  }
+
+  out + saved_line(new_set, saved)
 }
 
 fn saved_line(new_set: TaskSet, saved: Saved) -> Text {

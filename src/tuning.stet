@@ -1,6 +1,5 @@
 // Makes the recommended swaps in a copy of a task file.
 import ./advice { Swap }
-import ./comparison { Version }
 import ./plan
 import ./task_file { Change }
 import ./task_set { TaskSet }
@@ -37,12 +36,6 @@ pub fn Tuned.new(text: Str, set: TaskSet, swaps: [Swap]) -> Tuned {
   read_back = task_file.parse(tuned) catch _ { panic("the copy is a task file") }
   if read_back != swapped { panic("the copy has just the swaps made") }
   Tuned { text: tuned, set: swapped, changes }
-}
-
-// Single swaps are each approved alone, so together they can make a job late. `base` is the run of
-// the original.
-pub fn Tuned.adds_a_miss(self, base: Version) -> Bool {
-  not @changes.is_empty() and advice.adds_a_miss(base, Version(@set, base.outcome.end))
 }
 
 // Each task whose priority differs is listed once, in the set's order, and no other is.

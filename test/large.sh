@@ -37,6 +37,13 @@ awk '/^Saved / { gsub(/[,.]/, ""); for (i = 3; i < NF; i += 4) to[$i] = $(i + 3)
   FILENAME == "new"' report new | cmp - tuned
 grep -q '^Saved tuned: t' report
 
+# The saved set misses no deadline, and any chain that's troubled in it was said to be slowed.
+"$PROGRAM" new tuned --no-swaps > rerun || [ $? = 1 ]
+grep -q '^new: load 72.0%, no deadline missed$' rerun
+for chain in $(sed -n 's/^Troubled chains: //p' rerun | tr -d ,); do
+  [ "$chain" = none ] || grep -q "^  But it slows $chain: " report
+done
+
 # Make the first recommended swap by hand. It has to give the ages that were promised, with no miss.
 set -- $(awk '/^chain /{ chain = $2 } /^  swap  /{ row = $2 " " $3 " " $4 }
   /^  Swap /{ gsub(/[()]|\. /, " "); print chain, $5, $6, $8, $9, row; exit }' report)
