@@ -1592,3 +1592,161 @@ test "two runs may save the same file at once" with scenarios {
     scenarios.check_concurrent("old new --save tuned", "old old --save tuned")
   })
 }
+
+test "a chain that loses its last task is cut short, and gets no swap" with scenarios {
+  old_text = """
+    task pedal period=10ms run=1ms priority=3 writes=position
+    task torque period=10ms run=1ms priority=2 reads=position writes=request
+    task motor period=10ms run=1ms priority=1 reads=request
+    chain drive: pedal -> torque -> motor
+    budget drive age=5ms
+    """
+  new_text = """
+    task pedal period=10ms run=1ms priority=3 writes=position
+    task torque period=10ms run=1ms priority=1 reads=position writes=request
+    task motor period=10ms run=1ms priority=2 reads=request
+    chain drive: pedal -> torque
+    """
+  report = """
+    Ran each task set for 90ms.
+    old: load 30.0%, no deadline missed
+    new: load 30.0%, no deadline missed
+
+    chain drive: CUT SHORT
+      old: pedal -> torque -> motor
+      new: pedal -> torque
+           best age  worst age  worst reaction  overwritten unread
+      old       3ms        3ms            13ms              0 of 9
+      new       3ms        3ms            13ms              0 of 9
+      Budget: age 5ms (2ms spare).
+
+    Troubled chains: drive
+
+    """
+  with_tool(() => {
+    expect run_on(old_text, new_text) == CommandResult { exit_code: 1, stdout: report }
+  })
+}
+
+test "a plan mends a cut chain's figures, but it's still troubled" with scenarios {
+  old_text = """
+    task pedal period=10ms run=1ms priority=3 writes=position
+    task torque period=10ms run=1ms priority=2 reads=position writes=request
+    task motor period=10ms run=1ms priority=1 reads=request
+    chain drive: pedal -> torque -> motor
+    """
+  new_text = """
+    task pedal period=10ms run=1ms priority=3 writes=position
+    task torque period=10ms run=1ms priority=1 reads=position writes=request
+    task motor period=10ms run=1ms priority=2 reads=request
+    chain drive: torque -> motor
+    """
+  report = """
+    Ran each task set for 90ms.
+    old: load 30.0%, no deadline missed
+    new: load 30.0%, no deadline missed
+
+    chain drive: SLOWER
+      old: pedal -> torque -> motor
+      new: torque -> motor
+            best age  worst age  worst reaction  overwritten unread
+      old        3ms        3ms            13ms              0 of 9
+      new       10ms       10ms            20ms              0 of 9
+      plan       2ms        2ms            12ms              0 of 9
+
+    Plan:
+      1. Swap the priorities of torque (1) and motor (2).
+      Still troubled: drive
+
+    Troubled chains: drive
+
+    """
+  with_tool(() => {
+    expect run_on(old_text, new_text, "--plan") == CommandResult { exit_code: 1, stdout: report }
+  })
+}
+
+test "a loop is cut short if it no longer comes back to its first task" with scenarios {
+  old_text = """
+    task a period=10ms run=1ms priority=2 reads=y writes=x
+    task b period=10ms run=1ms priority=1 reads=x writes=y
+    chain loop: a -> b -> a
+    chain one: b
+    """
+  new_text = """
+    task a period=10ms run=1ms priority=2 reads=y writes=x
+    task b period=10ms run=1ms priority=1 reads=x writes=y
+    chain loop: a -> b
+    chain one: b
+    """
+  report = """
+    Ran each task set for 90ms.
+    old: load 20.0%, no deadline missed
+    new: load 20.0%, no deadline missed
+
+    chain loop: CUT SHORT
+      old: a -> b -> a
+      new: a -> b
+           best age  worst age  worst reaction  overwritten unread
+      old      11ms       11ms            21ms              0 of 9
+      new       2ms        2ms            12ms              0 of 9
+
+    chain one: same worst case
+      b
+           best age  worst age  worst reaction  overwritten unread
+      old       1ms        1ms            11ms              0 of 9
+      new       1ms        1ms            11ms              0 of 9
+
+    Troubled chains: loop
+
+    """
+  with_tool(() => {
+    expect run_on(old_text, new_text) == CommandResult { exit_code: 1, stdout: report }
+  })
+}
+
+test "a chain may gain tasks at either end" with scenarios {
+  old_text = """
+    task pedal period=10ms run=1ms priority=3 writes=position
+    task torque period=10ms run=1ms priority=2 reads=position writes=request
+    task motor period=10ms run=1ms priority=1 reads=request
+    chain drive: pedal -> torque
+    chain act: torque -> motor
+    """
+  new_text = """
+    task pedal period=10ms run=1ms priority=3 writes=position
+    task torque period=10ms run=1ms priority=2 reads=position writes=request
+    task motor period=10ms run=1ms priority=1 reads=request
+    chain drive: pedal -> torque -> motor
+    chain act: pedal -> torque -> motor
+    budget drive age=5ms reaction=15ms
+    budget act age=5ms reaction=15ms
+    """
+  report = """
+    Ran each task set for 90ms.
+    old: load 30.0%, no deadline missed
+    new: load 30.0%, no deadline missed
+
+    chain drive: slower, within budget
+      old: pedal -> torque
+      new: pedal -> torque -> motor
+           best age  worst age  worst reaction  overwritten unread
+      old       2ms        2ms            12ms              0 of 9
+      new       3ms        3ms            13ms              0 of 9
+      Budget: age 5ms (2ms spare), reaction 15ms (2ms spare).
+
+    chain act: slower, within budget
+      old: torque -> motor
+      new: pedal -> torque -> motor
+           best age  worst age  worst reaction  overwritten unread
+      old       2ms        2ms            12ms              0 of 9
+      new       3ms        3ms            13ms              0 of 9
+      Budget: age 5ms (2ms spare), reaction 15ms (2ms spare).
+
+    Troubled chains: none
+
+    """
+  with_tool(() => {
+    expect run_on(old_text, new_text) == CommandResult { exit_code: 0, stdout: report }
+  })
+}
