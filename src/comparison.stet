@@ -5,7 +5,7 @@ import ./limits { Limits }
 import ./micros { Micros }
 import ./schedule
 import ./simulation { Outcome }
-import ./task_set { TaskSet }
+import ./task_set { Chain, TaskSet }
 import ./wiring
 import ./workload
 
@@ -106,6 +106,26 @@ pub spec fn Comparison.both_files_allow(self, chain: Size, age: Int, reaction: I
   own.budget.allows(age, reaction)
     and not (@before.set.chains.find_where(other => other.name == own.name) is some(earlier)
       and not @before.set.chains[earlier].budget.allows(age, reaction))
+}
+
+// True if the chain still leads from the task that it began with to the one that it ended with.
+pub spec fn Comparison.keeps_ends(self, chain: Size) -> Bool {
+  require chain < @after.set.chains.size
+
+  own = @after.set.chains[chain]
+  earlier = @before.set.chains.find_where(other => other.name == own.name) else return true
+  was = @before.set.chains[earlier]
+  any from in 0..own.tasks.size {
+    any to in from..own.tasks.size {
+      name_at(@after.set, own, from) == name_at(@before.set, was, 0)
+        and name_at(@after.set, own, to) == name_at(@before.set, was, was.tasks.size - 1)
+        and (from < to or was.tasks.size == 1)
+    }
+  }
+}
+
+spec fn name_at(set: TaskSet, chain: Chain, stage: Int) -> Text? {
+  set.tasks.get(try chain.tasks.get(stage))?.name
 }
 
 pub fn Comparison.verdict(self, chain: Size) -> Verdict {

@@ -149,6 +149,13 @@ fn main() -> u8 {
     }
   }
 
+  // An update never passes with a chain cut short.
+  claim every compare(_) returned made {
+    comparison = made.comparison
+    result != 0
+      or every chain in 0..comparison.after.set.chains.size { comparison.keeps_ends(chain) }
+  }
+
   // An update never passes with a chain over a budget that either file gives it.
   claim every compare(_) returned made {
     comparison = made.comparison
