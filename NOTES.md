@@ -17,11 +17,12 @@ None.
 11. A file means the same with any of the three line endings: LF, CR LF and a lone CR.
 12. An update never passes with a chain over a budget that either file gives it.
 13. If I make a plan's swaps in order and rerun for as long, I get its `plan` rows, no job is newly late, and no chain is newly troubled.
-14. Without budgets, `--plan` or `--save`, every report is as it was before they were added.
+14. Without budgets, `--plan`, `--save` or a chain that's cut short, every report is as it was before they were added.
 15. The saved file differs from the new one just as the `Saved` line says, and in no other way.
 16. The file that `--save` names is never left half written.
 17. No file is written without `--save`, or by a run that exits with 2.
 18. In a saved file, no job is newly late, and no chain is stopped, or slower unless the report shows it.
+19. An update never passes with a chain cut short.
 
 ## Other rules
 - A chain of the new set is troubled if it never produces output, stalls, or has a worst age or worst reaction that's over its limit, by any amount. A measure's limit is its budget, or else the old set's figure, if there is one. If the old chain stalled, its worst age and its wait are those figures, so an update that revives a dead chain is slower if it exceeds either. Otherwise it's "recovered", as is a chain that had no output.
@@ -43,6 +44,7 @@ None.
 - A chain has stalled as soon as its wait equals its longest finished reaction, since that wait can only end later.
 - A sample that's published several times is lost at most once, and only if none of its copies was read. One that's still in its buffer when the run ends isn't lost.
 - A chain may have a single task, or visit a task twice. One that names an unknown task is an error, and so is a file with no chains.
+- A chain that's cut short is troubled too, whatever its figures, and is named among the others in the new file's order. Swaps and plans ignore the cut: in their rules, a chain is troubled only by its figures. "Still troubled" does name it.
 - A chain that's only in the old set is DROPPED, whatever it did there. It gets no line about swaps, and has no effect on other chains' swaps. The last line names dropped chains after the other troubled ones, in the old file's order.
 - A chain that's only in the new set is trouble only if it has no output, stalls or is over a budget.
 - Both sets run for the longer of their default lengths: twice the latest offset, plus three cycles, plus the largest sum of a chain's periods and deadlines. A cycle is the periods' least common multiple, however long.

@@ -110,6 +110,8 @@ pub spec fn Comparison.both_files_allow(self, chain: Size, age: Int, reaction: I
 
 // True if the chain still leads from the task that it began with to the one that it ended with.
 pub spec fn Comparison.keeps_ends(self, chain: Size) -> Bool {
+  opaque
+
   require chain < @after.set.chains.size
 
   own = @after.set.chains[chain]
@@ -128,6 +130,17 @@ spec fn name_at(set: TaskSet, chain: Chain, stage: Int) -> Text? {
   set.tasks.get(try chain.tasks.get(stage))?.name
 }
 
+pub fn Comparison.is_cut_short(self, chain: Size) -> Bool {
+  claim result == not @keeps_ends(chain)
+
+  earlier = @old_position(chain) else return false
+  was = @before.set.task_names(earlier)
+  path = @after.set.task_names(chain)
+  first = path.find(was[0]) else return true
+  was.size > 1 and not path[first + 1..].has(was[was.size - 1])
+}
+
+// Judges a chain by its figures alone.
 pub fn Comparison.verdict(self, chain: Size) -> Verdict {
   claim (result is :silent) == @after.outputs(chain).is_empty()
 
@@ -161,10 +174,25 @@ pub fn Comparison.verdict(self, chain: Size) -> Verdict {
   latency.judge(@old_latency(chain), @after.latency(chain), @budget(chain))
 }
 
-pub fn Comparison.troubled_chains(self) -> List<Size> {
+// The chains that swaps are sought for. No swap can mend one that's only cut short.
+pub fn Comparison.chains_to_shorten(self) -> List<Size> {
   claim every chain in result { chain < @after.set.chains.size }
   claim every chain in 0..@after.set.chains.size {
     result.has(chain) == @verdict(chain).is_troubled
+  }
+
+  var chains = List<Size>()
+  for chain in 0..@after.set.chains.size {
+    if @verdict(chain).is_troubled { chains.push(chain) }
+  }
+
+  chains
+}
+
+pub fn Comparison.troubled_chains(self) -> List<Size> {
+  claim every chain in result { chain < @after.set.chains.size }
+  claim every chain in 0..@after.set.chains.size {
+    result.has(chain) == (@verdict(chain).is_troubled or not @keeps_ends(chain))
   }
 
   claim every chain in 0..@after.set.chains.size {
@@ -173,7 +201,7 @@ pub fn Comparison.troubled_chains(self) -> List<Size> {
 
   var troubled = List<Size>()
   for chain in 0..@after.set.chains.size {
-    if @verdict(chain).is_troubled { troubled.push(chain) }
+    if @verdict(chain).is_troubled or @is_cut_short(chain) { troubled.push(chain) }
   }
 
   troubled
@@ -202,6 +230,7 @@ pub fn Comparison.dropped_chains(self) -> List<Size> {
 pub fn Comparison.has_trouble(self) -> Bool {
   claim result
     == ((any chain in 0..@after.set.chains.size { @verdict(chain).is_troubled })
+      or (any chain in 0..@after.set.chains.size { not @keeps_ends(chain) })
       or (any earlier in 0..@before.set.chains.size { @is_dropped(earlier) })
       or @after.misses_a_deadline()
       or workload.is_overloaded(@after.set))
@@ -209,7 +238,7 @@ pub fn Comparison.has_trouble(self) -> Bool {
 
   troubled = @troubled_chains()
   dropped = @dropped_chains()
-  prove if troubled.first() is some(chain) { @verdict(chain).is_troubled }
+  prove if troubled.first() is some(chain) { @verdict(chain).is_troubled or not @keeps_ends(chain) }
   prove if dropped.first() is some(earlier) { @is_dropped(earlier) }
   not troubled.is_empty()
     or not dropped.is_empty()

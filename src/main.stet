@@ -23,7 +23,7 @@ const max_default_jobs = 100_000_000
 // Shows how a software update changes the data age and reaction time of chains of periodic tasks.
 // A line in either file such as "budget drive age=10ms reaction=25ms" caps a chain's worst case.
 // A chain may get slower within a budget, and is troubled if it's over one.
-// Exits with 1 if the new set troubles or drops a chain, misses a deadline or is overloaded.
+// Exits with 1 if the new set troubles, cuts or drops a chain, misses a deadline or is overloaded.
 // Exits with 2 for bad input, and with 3 if the report or the --save file couldn't be written.
 data Options {
   old_file: cli.File,  // the task set before the update

@@ -214,8 +214,9 @@ test "chains are paired by name, and one that's in only one set is still shown" 
 
 test "a chain that takes a shorter path is faster, and both paths are shown" with scenarios {
   with_tool(() => {
-    result = run_on(pair, pair.replace("a -> b", "b"))
-    expect result.stdout.contains("chain c: faster\n  old: a -> b\n  new: b\n")
+    looped = pair.replace("reads=x", "reads=x,y writes=y")
+    result = run_on(looped.replace("a -> b", "a -> b -> b"), pair)
+    expect result.stdout.contains("chain c: faster\n  old: a -> b -> b\n  new: a -> b\n")
     expect result.exit_code == 0
   })
 }
@@ -292,6 +293,8 @@ test "the report and the exit code agree with the plain model" (seed: u64, updat
   new_set = samples.random_update(old_set, update)
   (old_run, new_run) = each(
     (Run(old_set, end), Run(new_set, end)),
+    (Run(old_set, end), Run(samples.rerouted(new_set, seed), end)),
+    (Run(old_set, end), Run(samples.with_budgets(samples.rerouted(old_set, update), seed), end)),
     (
       Run(samples.with_budgets(old_set, seed), end),
       Run(samples.with_budgets(new_set, update), end),
@@ -1009,7 +1012,8 @@ test "--plan adds the plain model's rows, trails and section, and changes nothin
   update: u64,
 ) with scenarios {
   set = each(samples.random_set(seed), samples.roomy_set(seed))
-  (old_set, new_set) = samples.budgeted_update(set, update)
+  (old_set, updated) = samples.budgeted_update(set, update)
+  new_set = each(updated, samples.rerouted(updated, seed))
   (old_run, new_run) = (Run(old_set, 100), Run(new_set, 100))
   (steps, last_run) = plain_rules.plan(old_run, new_run)
   with_tool(() => {
@@ -1748,5 +1752,38 @@ test "a chain may gain tasks at either end" with scenarios {
     """
   with_tool(() => {
     expect run_on(old_text, new_text) == CommandResult { exit_code: 0, stdout: report }
+  })
+}
+
+test "a chain needs its old first task and, later on, its old last one" with scenarios {
+  tasks = """
+    task a period=10ms run=1ms priority=3 reads=y,z,x writes=x
+    task b period=10ms run=1ms priority=2 reads=x,z,y writes=y
+    task d period=10ms run=1ms priority=1 reads=x,y,z writes=z
+    budget c age=1s reaction=1s
+    """
+  (old_path, new_path, is_cut) = each(
+    ("a -> b", "b", true),
+    ("a -> b", "a", true),
+    ("a -> b", "b -> a", true),
+    ("a -> b", "b -> a -> b", false),
+    ("a -> b", "d -> a -> d -> b -> a", false),
+    ("a -> b -> d", "a -> d", false),
+    ("a -> b -> a", "a", true),
+    ("a -> b -> a", "a -> a", false),
+    ("b", "a -> b -> d", false),
+    ("b", "a -> d", true),
+  )
+  with_tool(() => {
+    result = run_on("{tasks}\nchain c: {old_path}", "{tasks}\nchain c: {new_path}")
+    expect result.stdout.contains("chain c: CUT SHORT\n") == is_cut
+    expect result.exit_code == if is_cut { 1 } else { 0 }
+  })
+}
+
+test "a chain's ends go by their names, and not by where they're listed" with scenarios {
+  with_tool(() => {
+    expect_line(run_on(pair, pair.lines().reversed().join("\n")), 0, "chain c: same worst case")
+    expect_line(run_on(drive, drive.replace("motor", "engine")), 1, "chain drive: CUT SHORT")
   })
 }

@@ -28,6 +28,7 @@ pub fn findings(old_run: Run, new_run: Run) -> List<Text> {
       troubled.push(chain.name)
       lines += swap_lines(old_run, new_run, position)
     } else {
+      if plain_rules.is_cut_short(old_run, new_run, position) { troubled.push(chain.name) }
       lines += budget_lines(old_run, new_run, position)
     }
   }
@@ -148,6 +149,7 @@ fn title(old_run: Run, new_run: Run, chain: Size) -> Str {
   if after is :stalled(_, _) { return "STALLED" }
   if plain_rules.is_over_budget(old_run, new_run, chain) { return "OVER BUDGET" }
   if plain_rules.is_troubled(old_run, new_run, chain) { return "SLOWER" }
+  if plain_rules.is_cut_short(old_run, new_run, chain) { return "CUT SHORT" }
   if plain_rules.measures(old_run, new_run, chain).any(measure => measure.has_grown()) {
     return "slower, within budget"
   }
@@ -234,6 +236,7 @@ pub fn deadlines(run: Run) -> Text {
 pub fn exit_code(old_run: Run, new_run: Run) -> u8 {
   for chain in 0..new_run.set.chains.size {
     if plain_rules.is_troubled(old_run, new_run, chain) { return 1 }
+    if plain_rules.is_cut_short(old_run, new_run, chain) { return 1 }
   }
 
   names = new_run.set.chains.map(chain => chain.name)

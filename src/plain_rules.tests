@@ -78,6 +78,19 @@ pub fn is_over_budget(old_run: Run, new_run: Run, chain: Size) -> Bool {
     .any(measure => measure.budget is some(most) and measure.worst > most)
 }
 
+pub fn is_cut_short(old_run: Run, new_run: Run, chain: Size) -> Bool {
+  own = new_run.set.chains[chain]
+  was = old_run.set.chains.first_where(other => other.name == own.name) else return false
+  var ends = was.tasks.map(task => old_run.set.tasks[task].name)
+  while ends.size > 2 { ends.remove(1) }
+  for task in own.tasks {
+    if ends.first() == new_run.set.tasks[task].name { ends.remove(0) }
+  }
+
+  not ends.is_empty()
+}
+
+// This goes by the figures alone, as swaps and plans do.
 pub fn is_troubled(old_run: Run, new_run: Run, chain: Size) -> Bool {
   new_run.latencies[chain] is not :flowing(_, _)
     or is_over_budget(old_run, new_run, chain)

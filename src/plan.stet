@@ -40,6 +40,10 @@ pub fn Plan.new(comparison: Comparison) -> Plan {
     if result.rerun.verdict(chain).is_troubled { comparison.verdict(chain).is_troubled }
   }
 
+  claim every chain in 0..comparison.after.set.chains.size {
+    if comparison.keeps_ends(chain) { result.rerun.keeps_ends(chain) }
+  }
+
   // However many steps it has, it ends only when the search finds no more.
   claim best_step(result.rerun, limits_in(comparison)) is none
 
@@ -110,17 +114,17 @@ spec fn keeps_within(base: Version, rerun: Version, limits: [Limits]) -> Bool {
 }
 
 fn best_step(so_far: Comparison, limits: [Limits]) -> Step? {
-  spec wanted = so_far.troubled_chains()
+  spec wanted = so_far.chains_to_shorten()
   spec count = so_far.after.set.tasks.size
 
-  // If any chain is troubled, no pair of tasks is left out.
+  // If any chain's figures are troubled, no pair of tasks is left out.
   claim wanted.is_empty() or every first in 0..count {
     every second in first + 1..count {
       is_as_good(result, try_step(so_far.after, limits, wanted, Swap { first, second }))
     }
   }
 
-  troubled = so_far.troubled_chains()
+  troubled = so_far.chains_to_shorten()
   if troubled.is_empty() { return none }
 
   base = so_far.after

@@ -123,7 +123,7 @@ fn chain_section(comparison: Comparison, chain: Size, swaps: Swaps, with_trails:
 
   name = comparison.after.set.chains[chain].name
   body = details(sides, with_trails) + budget_line(comparison, chain)
-  "chain {name}: {title(verdict)}\n{body}{conclusion}"
+  "chain {name}: {title(verdict, comparison.is_cut_short(chain))}\n{body}{conclusion}"
 }
 
 // It's empty unless the chain flows and has a budget.
@@ -162,16 +162,17 @@ fn recommendation(base: Version, best: Advice) -> Text {
   out
 }
 
-table title(verdict: Verdict) -> Str {
-  :silent               => "NO OUTPUT"
-  :stalled              => "STALLED"
-  :over_budget          => "OVER BUDGET"
-  :slower               => "SLOWER"
-  :slower_within_budget => "slower, within budget"
-  :unchanged            => "same worst case"
-  :faster               => "faster"
-  :recovered            => "recovered"
-  :added                => "only in the new set"
+table title(verdict: Verdict, is_cut_short: Bool) -> Str {
+  :silent               | _     => "NO OUTPUT"
+  :stalled              | _     => "STALLED"
+  :over_budget          | _     => "OVER BUDGET"
+  :slower               | _     => "SLOWER"
+  _                     | true  => "CUT SHORT"
+  :slower_within_budget | false => "slower, within budget"
+  :unchanged            | false => "same worst case"
+  :faster               | false => "faster"
+  :recovered            | false => "recovered"
+  :added                | false => "only in the new set"
 }
 
 fn heading(comparison: Comparison) -> Text {
@@ -230,9 +231,7 @@ fn details(sides: [Side], with_trails: Bool) -> Text {
   out
 }
 
-fn Side.task_names(self) -> List<Text> {
-  @version.set.chains[@chain].tasks.map(task => @version.set.tasks[task].name)
-}
+fn Side.task_names(self) -> List<Text> { @version.set.task_names(@chain) }
 
 fn Side.row(self) -> List<Text> {
   spec outputs = @version.outputs(@chain)

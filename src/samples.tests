@@ -150,6 +150,21 @@ pub fn random_update(set: TaskSet, seed: u64) -> TaskSet {
   updated
 }
 
+// Makes some chains lose tasks, gain tasks or both, anywhere on their paths.
+pub fn rerouted(set: TaskSet, seed: u64) -> TaskSet {
+  var rng = random.new(seed), changed = copy set
+  for edit chain in changed.chains {
+    var path = chain.tasks.filter(_ => rng.chance(0.8))
+    while path.is_empty() or rng.chance(0.3) {
+      path.insert(rng.below(path.size + 1), rng.below(set.tasks.size))
+    }
+
+    chain.tasks = path
+  }
+
+  changed
+}
+
 // Gives some chains a budget for one measure or both, of about the size that these sets reach.
 pub fn with_budgets(set: TaskSet, seed: u64) -> TaskSet {
   var rng = random.new(seed), budgeted = copy set

@@ -21,8 +21,8 @@ fn Candidate.swap(self) -> Swap { Swap { first: @first, second: @second } }
 
 data NewMiss {}
 
-// Returns an item for each chain of the new set. It's none if the chain isn't troubled, or if no
-// swap can be approved for it.
+// Returns an item for each chain of the new set. It's none if the chain's figures aren't troubled,
+// or if no swap can be approved for it.
 pub fn best_swaps(comparison: Comparison) -> List<Advice?> {
   // Each swap was approved for the chain that it's listed under, against the new set.
   claim every chain, found in result {
@@ -44,18 +44,18 @@ pub fn best_swaps(comparison: Comparison) -> List<Advice?> {
 }
 
 fn best_candidates(comparison: Comparison) -> List<Candidate?> {
-  spec wanted = comparison.troubled_chains()
+  spec wanted = comparison.chains_to_shorten()
   spec count = comparison.after.set.tasks.size
   claim result.size == comparison.after.set.chains.size
 
-  // If any chain is troubled, no pair of tasks is left out.
+  // If any chain's figures are troubled, no pair of tasks is left out.
   claim wanted.is_empty() or every first in 0..count {
     every second in first + 1..count {
       is_as_good(result, try_swap(comparison, wanted, Swap { first, second }))
     }
   }
 
-  troubled = comparison.troubled_chains()
+  troubled = comparison.chains_to_shorten()
   task_count = comparison.after.set.tasks.size
   parts = parallel.filled_by(
     if troubled.is_empty() { 0 } else { task_count },

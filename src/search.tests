@@ -185,7 +185,7 @@ fn merit(comparison: Comparison, chain: Size, found: Advice) -> (Int, Int, Int) 
 test "it finds a swap that's as good as the best of all that can be approved" (seed: u64) {
   comparison = shuffled_update(seed)
   found = best_swaps(comparison)
-  for chain in comparison.troubled_chains() {
+  for chain in comparison.chains_to_shorten() {
     var merits = List<(Int, Int, Int)>()
     for first in 0..comparison.after.set.tasks.size {
       for second in 0..first {

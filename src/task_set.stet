@@ -21,6 +21,10 @@ pub data Chain { name: Text, tasks: List<Size>, budget: Limits = Limits {} } whe
 
 pub data TaskSet { tasks: List<Task>, chains: List<Chain> }
 
+pub fn TaskSet.task_names(self, chain: Size) -> List<Text> {
+  @chains[chain].tasks.map(task => @tasks[task].name)
+}
+
 // Returns the buffer that carries a chain's samples from the task at `stage` to the next task. It's
 // none at the last stage, or if the two tasks share no buffer.
 pub fn TaskSet.buffer_after(self, chain: Chain, stage: Size) -> Str? {
