@@ -1,4 +1,5 @@
 // These tests run the real main on a simulated machine.
+import sim
 import server/scenarios { CommandResult, main_host, read_file, run_command, write_file }
 import ./micros
 import ./plain_report
@@ -1785,5 +1786,28 @@ test "a chain's ends go by their names, and not by where they're listed" with sc
   with_tool(() => {
     expect_line(run_on(pair, pair.lines().reversed().join("\n")), 0, "chain c: same worst case")
     expect_line(run_on(drive, drive.replace("motor", "engine")), 1, "chain drive: CUT SHORT")
+  })
+}
+
+const with_a_budget = "{motor_first}\nbudget drive age=5ms"
+
+test "an edit that's made to the new file during the run isn't saved over" with scenarios {
+  with_tool(() => {
+    unsaved = run_on(pedal_first, motor_first)
+
+    // By the fifth operation, both files have been read and nothing has been saved.
+    (result, _) = sim.pause_at_file_operation(
+      5,
+      1m,
+      () => run_command("old new --save new"),
+      _ => write_file("new", with_a_budget),
+    )
+    expect result == CommandResult {
+      exit_code: 3,
+      stdout: unsaved.stdout,
+      stderr: "how-old: couldn't save new: it changed during the run\n",
+    }
+
+    expect read_file("new") == with_a_budget and file_names() == ["new", "old"]
   })
 }
