@@ -1,4 +1,6 @@
 // These tests run the real main on a simulated machine.
+import file_details
+import io
 import sim
 import server/scenarios { CommandResult, main_host, read_file, run_command, write_file }
 import ./micros
@@ -1108,8 +1110,11 @@ const motor_first = [
   "chain drive: pedal -> motor",
 ].join("\r\n")
 
-const motor_first_tuned =
-  motor_first.replace("1ms priority=9", "1ms priority=10").replace("priority=10#", "priority=9#")
+fn with_the_swap(text: Str) -> Text {
+  text.replace("ms priority=9", "ms priority=10").replace("priority=10#", "priority=9#")
+}
+
+const motor_first_tuned = with_the_swap(motor_first)
 
 const motor_first_report = """
   Ran each task set for 70ms.
@@ -1809,5 +1814,87 @@ test "an edit that's made to the new file during the run isn't saved over" with 
     }
 
     expect read_file("new") == with_a_budget and file_names() == ["new", "old"]
+  })
+}
+
+// What someone may do to a file during a run, with what it then holds.
+table Edit | leaves: Text? {
+  rewrite  | with_a_budget
+  replace  | with_a_budget
+  retype   | motor_first.replace("run=1ms", "run=2ms")
+  remove   | none
+}
+
+fn Edit.make(self, path: Path) {
+  match (self, @leaves) {
+    (_, none) => io.remove(path)
+    (:replace, some(text)) => {
+      io.save("draft", text)
+      io.rename("draft", path)
+    }
+    (_, some(text)) => io.open_to_write(path).write_at(0, text)
+  }
+}
+
+test "an edit to the new file is lost only in the instant before it's replaced" with scenarios {
+  (new_file, file, edited) = each(
+    ("new", "new", "new"),
+    ("new", "./new", "new"),
+    ("new", "link", "new"),
+    ("link", "new", "new"),
+    ("link", "link", "link"),
+  )
+  change = each(Edit.all)
+  with_tool(() => {
+    var losses = 0
+    for operation in 1..100 {
+      for name in ["new", "link"] { io.remove("./{name}") }
+      write_file("old", pedal_first)
+      write_file("new", motor_first)
+      file_details.make_symlink("new", "link")
+      (result, pause) = sim.pause_at_file_operation(
+        operation,
+        1m,
+        () => run_command("old {new_file} --save {file}"),
+        _ => {
+          is_written =
+            main_host().edit_disk(disk => disk.files.values().has(copy motor_first_tuned.bytes))
+          change.make("./{edited}")
+          is_written
+        },
+      )
+      is_copy_written = pause else return
+
+      held: Text? = if io.exists("./{edited}") { io.read_text("./{edited}") } else { none }
+      if held == motor_first_tuned {
+        // The standard library takes five operations from its last comparison to its rename.
+        losses += 1
+        expect is_copy_written and losses <= 5
+      } else if held != change.leaves {
+        // The edit came before the file was read.
+        expect result.exit_code == 1 and held == change.leaves.map(text => with_the_swap(text))
+      } else if result.exit_code == 3 {
+        expect result.stderr == "how-old: couldn't save {file}: it changed during the run\n"
+      }
+    }
+
+    panic("a run has fewer operations than that")
+  })
+}
+
+test "an edit to the new file doesn't keep another file from being saved" with scenarios {
+  change = each(Edit.all)
+  with_tool(() => {
+    write_file("old", pedal_first)
+    write_file("new", motor_first)
+    write_file("tuned", "something else")
+    (result, _) = sim.pause_at_file_operation(
+      5,
+      1m,
+      () => run_command("old new --save tuned"),
+      _ => change.make("new"),
+    )
+    expect result == CommandResult { exit_code: 1, stdout: motor_first_report }
+    expect read_file("tuned") == motor_first_tuned and read_file("new") == change.leaves
   })
 }
