@@ -23,6 +23,7 @@ None.
 17. No file is written without `--save`, or by a run that exits with 2.
 18. In a saved file, no job is newly late, and no chain is stopped, or slower unless the report shows it.
 19. An update never passes with a chain cut short.
+20. Saving over the new file never loses an edit that I made during the run, except in the last instant, as README.md says.
 
 ## Other rules
 - A chain of the new set is troubled if it never produces output, stalls, or has a worst age or worst reaction that's over its limit, by any amount. A measure's limit is its budget, or else the old set's figure, if there is one. If the old chain stalled, its worst age and its wait are those figures, so an update that revives a dead chain is slower if it exceeds either. Otherwise it's "recovered", as is a chain that had no output.
@@ -61,5 +62,6 @@ None.
 - `--save` makes a plan's steps in order, or else the chains' swaps in the report's order. Each exchanges the priorities that its two tasks have by then. A swap that several chains share is judged once, at the first of them, and has to shorten only one of them. Once it's saved, no later swap may slow any of them.
 - A single swap is judged for saving against the set so far, and not the new set. So it may not make a job late again that an earlier one rescued, or stop or slow a chain that an earlier one made flow.
 - A task that ends up with the priority that it had isn't in the `Saved` line, and keeps its spelling, such as `+07`. A changed priority is a plain whole number, in the file and in that line.
-- The saved file is a copy of the new file as it was read, when the run began. It replaces whatever FILE holds when the run ends, even if that's the old file or has been edited meanwhile.
+- The saved file is a copy of the new file as it was read, when the run began. Unless FILE is the new file, it replaces whatever FILE holds when the run ends, even if that's the old file or has been edited meanwhile.
+- FILE counts as the new file if the two lead to one file, even by a hard link, either as the run begins or as it saves. An edit that leaves the same bytes isn't a change.
 - FILE is saved before the report is printed, so it stays saved if the report is then lost. If it can't be saved, the exit code is 3, whether or not there's trouble.

@@ -2,6 +2,7 @@
 //
 // Runs two versions of a task set, and shows how data age and reaction time changed.
 import cli
+import file_changes { Snapshot }
 import io
 import system
 import ./advice { Swap }
@@ -81,8 +82,11 @@ fn run_length(options: Options, old_set: TaskSet, new_set: TaskSet) -> Span {
   end
 }
 
-// The new file's text is kept for --save, since a second read might find something else.
-data Compared { comparison: Comparison, new_text: Text }
+// The new task file as the run found it. It's kept for --save, since the file may be edited,
+// replaced or removed by then.
+data Original { text: Text, is_saved_over: Bool }
+
+data Compared { comparison: Comparison, original: Original }
 
 fn compare(options: Options) -> Compared {
   // Unless a length was chosen, neither set's run is cut short.
@@ -92,10 +96,15 @@ fn compare(options: Options) -> Compared {
       and workload.covers_three_cycles(after.set, after.outcome.end)
   }
 
+  // If this can't be told, `save` asks again, and it's the save that fails.
+  is_saved_over = saves_over_new_file(options) catch _ { false }
   (old_set, _) = load(options.old_file)
-  (new_set, new_text) = load(options.new_file)
+  (new_set, text) = load(options.new_file)
   end = run_length(options, old_set, new_set)
-  Compared { comparison: Comparison(old_set, new_set, end), new_text }
+  Compared {
+    comparison: Comparison(old_set, new_set, end),
+    original: Original { text, is_saved_over },
+  }
 }
 
 fn try_swaps(options: Options, comparison: Comparison) -> report.Swaps {
@@ -115,10 +124,55 @@ fn choose_swaps(base: Version, swaps: report.Swaps) -> (List<Swap>, List<Swap>) 
   }
 }
 
-// Returns none if the file couldn't be written, after saying why.
-fn save(file: cli.File, tuned: Tuned, left_out: [Swap]) -> report.Saved? {
-  io.save(file.path(), tuned.text) catch e {
-    Log.line("how-old: couldn't save {system.unquoted_line(e.unquoted())}")
+fn saves_over_new_file(options: Options) -> Bool {
+  options.save is some(file) and io.is_same_file(file.path(), options.new_file.path())
+}
+
+fn save(options: Options, path: Path, contents: [u8], original: Original) {
+  // There's at most one write, which is of the whole file, and this succeeds exactly if that did.
+  claim io.save.calls.size + Snapshot.replace_if_unchanged.calls.size <= 1
+  claim succeeds == (io.save returned _ or Snapshot.replace_if_unchanged returned _)
+
+  // The new task file is replaced only if it still holds what was read.
+  claim before io.save(to, written, _) {
+    to == path
+      and written == contents
+      and not original.is_saved_over
+      and last saves_over_new_file returned false
+  }
+
+  claim before Snapshot.replace_if_unchanged(snapshot, to, written, _) {
+    to == path
+      and written == contents
+      and snapshot.bytes is some(held)
+      and held == original.text.bytes
+  }
+
+  if original.is_saved_over or saves_over_new_file(options) {
+    Snapshot { bytes: copy original.text.bytes }.replace_if_unchanged(path, contents)
+  } else {
+    io.save(path, contents)
+  }
+}
+
+// Returns none if the file wasn't written, after saying why.
+fn try_to_save(
+  options: Options,
+  file: cli.File,
+  compared: Compared,
+  swaps: report.Swaps,
+) -> report.Saved? {
+  base = compared.comparison.after
+  (chosen, left_out) = choose_swaps(base, swaps)
+  tuned = Tuned(compared.original.text, base.set, chosen)
+  save(options, file.path(), tuned.text, compared.original) catch e {
+    problem: Text = if e.reason is :changed {
+      "{file.text()}: it changed during the run"
+    } else {
+      "{e.unquoted()}"
+    }
+
+    Log.line("how-old: couldn't save {system.unquoted_line(problem)}")
     return none
   }
 
@@ -129,7 +183,7 @@ fn main() -> u8 {
   // Unless the report or the saved file was lost, the exit code says whether there's trouble.
   claim every compare(_) returned made {
     comparison = made.comparison
-    is_lost = io.with_stdout failed _ or io.save failed _
+    is_lost = io.with_stdout failed _ or save failed _
     result == if is_lost { 3 } else if comparison.has_trouble() { 1 } else { 0 }
   }
 
@@ -178,20 +232,22 @@ fn main() -> u8 {
     or any report.text returned text { io.printed() == text }
 
   // The only write is one whole save, to the file that --save names. Bad input never gets there.
-  claim never uses files except [files.read, io.save]
-  claim io.save.calls.size <= 1
-  claim before io.save(path, _, _) {
+  claim never uses files except [files.read, io.save, Snapshot.replace_if_unchanged]
+  claim never uses files except [files.read, save]
+  claim save.calls.size <= 1
+  claim before save(_, path, _, _) {
     any cli.read<Options> returned given { given.save is some(file) and path == file.path() }
   }
 
-  claim if result == 2 { io.save never called }
+  claim if result == 2 { save never called }
 
   // What's saved is the tuned copy of the text that was compared.
   claim before Tuned.new(text, set, _) {
-    last compare returned made and text == made.new_text and set == made.comparison.after.set
+    last compare returned made and text == made.original.text and set == made.comparison.after.set
   }
 
-  claim before io.save(_, contents, _) { last Tuned.new returned tuned and contents == tuned.text }
+  claim before save(_, _, contents, _) { last Tuned.new returned tuned and contents == tuned.text }
+  claim before save(_, _, _, original) { last compare returned made and original == made.original }
 
   // Its swaps are those of a plan or a combination for that set, so their claims hold of it.
   claim before Tuned.new(_, _, chosen) {
@@ -207,7 +263,7 @@ fn main() -> u8 {
 
   // The report is told of a save exactly if one succeeded, and is given that copy's changes.
   claim before report.text(_, _, _, saved) {
-    (saved is not none) == (io.save returned _)
+    (saved is not none) == (save returned _)
       and if saved is some(file) {
         last Tuned.new returned tuned and file.changes == tuned.changes
       }
@@ -217,14 +273,14 @@ fn main() -> u8 {
   claim if result == 0 { compare returned _ or cli.read<Options> failed _ }
 
   options = cli.read<Options>("how-old") catch e { return cli.report(e) }
-  Compared { comparison, new_text } = compare(options) catch e {
+  compared = compare(options) catch e {
     return io.report(2, "how-old: {system.unquoted_line(e.message)}")
   }
 
+  comparison = compared.comparison
   swaps = try_swaps(options, comparison)
   saved = if options.save is some(file) {
-    (chosen, left_out) = choose_swaps(comparison.after, swaps)
-    save(file, Tuned(new_text, comparison.after.set, chosen), left_out)
+    try_to_save(options, file, compared, swaps)
   } else {
     none
   }
