@@ -1,0 +1,40 @@
+#!/bin/sh
+# Compares the speed of runs that should cost about the same. It goes by processor time, and takes
+# the best of three, so that a busy or slow machine does as well as any.
+set -eu
+
+# Prints the milliseconds that the program takes with these arguments, and leaves its report in out.
+cost() {
+  for _ in 1 2 3; do
+    sh -c '"$PROGRAM" "$@" > out || [ $? = 1 ] || echo failed > out; times' - "$@" | tail -n 1
+    grep -q '^Troubled chains: ' out || echo failed
+  done | awk -F '[ms ]' '/failed/ { exit 1 }
+    { ms = ($1 + $4) * 60000 + ($2 + $5) * 1000; if (NR == 1 || ms < best) best = ms }
+    END { print int(best) }'
+}
+
+# The arguments are what's compared, its cost, and the cost of which it may be three times.
+expect_close() {
+  echo "$1: $2 ms against $3 ms"
+  [ "$2" -le $(($3 * 3 + 100)) ]
+}
+
+# Writes a camera and 1,000 tasks. The arguments are awk's formulas for task i's priority, and for
+# its period and offset in microseconds.
+crowd() {
+  echo 'task camera period=16.667ms run=2ms priority=5000 writes=image'
+  seq 1000 | awk "{
+    i = \$1
+    printf \"task t%d priority=%d period=%dus offset=%dus run=20us reads=image\\n\", i, $1, $2, $3
+  }"
+  echo 'chain view: camera -> t1'
+}
+
+# The ticket's set has the very same report with distinct priorities.
+crowd 1 100000 0 > shared
+crowd -i 100000 0 > distinct
+shared=$(cost shared shared --for 1000s)
+mv out shared_report
+distinct=$(cost distinct distinct --for 1000s)
+cmp out shared_report
+expect_close 'one priority' "$shared" "$distinct"
