@@ -30,11 +30,20 @@ crowd() {
   echo 'chain view: camera -> t1'
 }
 
-# The ticket's set has the very same report with distinct priorities.
-crowd 1 100000 0 > shared
-crowd -i 100000 0 > distinct
-shared=$(cost shared shared --for 1000s)
-mv out shared_report
-distinct=$(cost distinct distinct --for 1000s)
-cmp out shared_report
-expect_close 'one priority' "$shared" "$distinct"
+# The arguments are a title, the length of the run, and then those of `crowd`.
+compare_with_distinct() {
+  crowd "$3" "$4" "$5" > shared
+  crowd -i "$4" "$5" > distinct
+  distinct=$(cost distinct distinct --for "$2" --no-swaps)
+  mv out distinct_report
+  shared=$(cost shared shared --for "$2" --no-swaps)
+  expect_close "$1" "$shared" "$distinct"
+}
+
+compare_with_distinct 'one priority' 1000s 1 100000 0
+cmp out distinct_report
+compare_with_distinct 'a priority for each period' 1000s '-(i % 4)' '50000 * 2 ^ (i % 4)' 0
+compare_with_distinct 'mixed periods' 1000s 1 '50000 * 2 ^ (i % 4)' 0
+compare_with_distinct 'an offset for each task' 100s 1 100000 'i * 37 % 1000'
+compare_with_distinct 'a period for each task' 100s 1 '100000 + i' 0
+compare_with_distinct 'an overload' 20s 1 '10000 + i % 7' 'i'
