@@ -4,6 +4,7 @@
 // and not on how long they take. Its claims tie it to schedule.stet, which takes every microsecond.
 import bitset { BitSet }
 import ./micros { Micros, Span }
+import ./peers { Peers }
 import ./schedule { Progress, events, is_late, is_missed, is_most_urgent, progress, released_at }
 import ./task_set { Task }
 import ./timers { Cadence, Timers, is_next_release, is_quiet, is_release }
@@ -29,15 +30,19 @@ type Control {
   period: Span,
   run: Span,
   deadline: Span,
-  peers_end: Size,  // The rank after the last task that has the same priority.
+  level: Size?,  // Its place in `levels`, or none if no other task has its priority.
   job: Size = 0,
   release: Int,
   work_left: Int,
 }
 
+// The tasks that share a priority. They have the ranks from `start` on.
+type Level { start: Size, peers: Peers }
+
 // A task's rank is its position in `controls`, where the most urgent comes first.
 pub type Kernel {
   controls: List<Control>,
+  levels: List<Level>,
   ready: BitSet,
   timers: Timers,
   missed: List<BitSet>,  // For each task, the numbers of the jobs that have finished late.
@@ -52,8 +57,16 @@ pub type Kernel {
   claim @controls.size == @order.size and @timers.cadences.size == @order.size
   claim every rank, control in @controls {
     control.task == @order[rank]
-      and is_set_up(control, @order, @tasks)
+      and is_set_up(control, @tasks)
       and @timers.cadences[rank] == cadence_of(@tasks[control.task])
+  }
+
+  // Tasks that share a priority are in one level, which knows each one's oldest unfinished job.
+  claim every rank, control in @controls { is_placed(control, rank, @levels, @order, @tasks) }
+  claim every at, level in @levels {
+    level.stop() <= @controls.size and every rank in level.start..level.stop() {
+      is_member(@controls[rank], rank, at, level, @tasks)
+    }
   }
 
   // Each task has got just as far as it does in the schedule.
@@ -87,27 +100,58 @@ pub fn Kernel.new(tasks: [Task], end: Micros) -> Kernel {
   claim result.tasks == tasks and result.now == 0 and result.end == end
 
   order = ranking(tasks)
-  controls = order.map(position => {
-    task = tasks[position]
-    Control {
-      task: position,
-      period: task.period,
-      run: task.run,
-      deadline: task.deadline,
-      peers_end: order.partition_point(other => tasks[other].priority >= task.priority),
-      release: task.offset,
-      work_left: task.run,
+  cadences = order.map(position => cadence_of(tasks[position]))
+  var controls = List<Control>(), levels = List<Level>()
+  while controls.size < order.size {
+    invariant controls.size <= order.size
+    invariant every rank, control in controls {
+      control == Control(tasks, order[rank], control.level)
     }
-  })
+
+    invariant every rank, control in controls { is_placed(control, rank, levels, order, tasks) }
+    invariant every at, level in levels {
+      level.stop() <= controls.size and every rank in level.start..level.stop() {
+        is_member(controls[rank], rank, at, level, tasks)
+      }
+    }
+
+    invariant controls.size == 0
+      or controls.size == order.size
+      or tasks[order[controls.size - 1]].priority > tasks[order[controls.size]].priority
+
+    start = controls.size
+    priority = tasks[order[start]].priority
+    stop = order.partition_point(other => tasks[other].priority >= priority)
+    level: Size? = if stop - start > 1 { levels.size } else { none }
+    if level is not none {
+      levels.push(Level { start, peers: Peers(cadences[start..stop]) })
+    }
+
+    controls += order[start..stop].map(position => Control(tasks, position, level))
+  }
 
   Kernel {
     controls,
+    levels,
     ready: BitSet.new(),
-    timers: Timers(order.map(position => cadence_of(tasks[position]))),
+    timers: Timers(cadences),
     missed: List.filled(tasks.size, BitSet.new()),
     end,
     tasks: proof_only(tasks),
     order: proof_only(order),
+  }
+}
+
+fn Control.new(tasks: [Task], position: Size, level: Size?) -> Control {
+  task = tasks[position]
+  Control {
+    task: position,
+    period: task.period,
+    run: task.run,
+    deadline: task.deadline,
+    level,
+    release: task.offset,
+    work_left: task.run,
   }
 }
 
@@ -166,6 +210,7 @@ inline fn Kernel.idle(edit self) {
 inline fn Kernel.dispatch(edit self, rank: Size) -> Turn {
   proved require @now < @horizon and @ready.has(rank)
   proved require is_most_urgent(@tasks, progress(@tasks, @now), @now, @order[rank])
+  proved require @leads_its_level(rank)
   claim @tasks == old @tasks and @end == old @end
   claim events(@tasks, @now) == events(@tasks, old @now) + result.events()
   claim if result.late_job is some(job) { is_missed(@tasks, @end, result.task, job) }
@@ -198,6 +243,11 @@ inline fn Kernel.dispatch(edit self, rank: Size) -> Turn {
     @missed[control.task].add(control.job)
   }
 
+  if control.level is some(at) {
+    edit level = @levels[at]
+    level.peers.advance(rank - level.start)
+  }
+
   control.job += 1
   control.release += control.period
   control.work_left = control.run
@@ -210,32 +260,32 @@ inline fn Kernel.dispatch(edit self, rank: Size) -> Turn {
 inline fn Kernel.most_urgent(self) -> Size? {
   proved require @now < @horizon
   claim if result is some(rank) {
-    @ready.has(rank) and is_most_urgent(@tasks, progress(@tasks, @now), @now, @order[rank])
+    @ready.has(rank)
+      and @leads_its_level(rank)
+      and is_most_urgent(@tasks, progress(@tasks, @now), @now, @order[rank])
   } else {
     every rank: Int { not @ready.has(rank) }
   }
 
   first = try @ready.first_from(0)
-  var best = first
-  for peer in first + 1..@controls[first].peers_end {
-    invariant first <= best < peer and @ready.has(best) and best < @controls[first].peers_end
-    invariant every other in first..peer {
-      if @ready.has(other) {
-        @controls[other].release > @controls[best].release
-          or (@controls[other].release == @controls[best].release and other >= best)
-      }
-    }
-
-    if @ready.has(peer) and @controls[peer].release < @controls[best].release { best = peer }
+  best: Size = if @controls[first].level is some(level) {
+    @levels[level].start + @levels[level].peers.first()
+  } else {
+    first
   }
 
   prove every rank, task in @order {
     schedule.gives_way(@tasks, progress(@tasks, @now), @now, task, @order[best])
   } by {
-    cases @ready.has(rank), rank < @controls[first].peers_end
+    cases @ready.has(rank), @tasks[task].priority == @tasks[@order[first]].priority
   }
 
   best
+}
+
+spec fn Kernel.leads_its_level(self, rank: Size) -> Bool {
+  at = @controls.get(rank)?.level else return true
+  @levels.get(at) is some(level) and peers.is_first(level.peers.releases, rank - level.start)
 }
 
 // Returns, for each task, the numbers of the jobs that finished late or are overdue.
@@ -310,15 +360,37 @@ spec fn is_ranking(order: [Size], tasks: [Task]) -> Bool {
     }
 }
 
-spec fn is_set_up(control: Control, order: [Size], tasks: [Task]) -> Bool {
+spec fn is_set_up(control: Control, tasks: [Task]) -> Bool {
   task = tasks.get(control.task) else return false
-  control.period == task.period
-    and control.run == task.run
-    and control.deadline == task.deadline
-    and control.peers_end <= order.size
-    and every rank, other in order {
-      other < tasks.size and (rank < control.peers_end) == (tasks[other].priority >= task.priority)
-    }
+  control.period == task.period and control.run == task.run and control.deadline == task.deadline
+}
+
+// A task's level has just the ranks that share its priority. If it has no level, no other does.
+spec fn is_placed(
+  control: Control,
+  rank: Int,
+  levels: [Level],
+  order: [Size],
+  tasks: [Task],
+) -> Bool {
+  at = control.level else return spans_priority(rank, rank + 1, control.task, order, tasks)
+  levels.get(at) is some(level)
+    and spans_priority(level.start, level.stop(), control.task, order, tasks)
+}
+
+spec fn spans_priority(start: Int, stop: Int, task: Size, order: [Size], tasks: [Task]) -> Bool {
+  task < tasks.size and stop <= order.size and every rank, other in order {
+    other < tasks.size and (start <= rank < stop) == (tasks[other].priority == tasks[task].priority)
+  }
+}
+
+spec fn Level.stop(self) -> Int { @start + @peers.releases.size }
+
+spec fn is_member(control: Control, rank: Int, at: Int, level: Level, tasks: [Task]) -> Bool {
+  control.level == at
+    and level.peers.releases.get(rank - level.start) == control.release
+    and tasks.get(control.task) is some(task)
+    and level.peers.cadences.get(rank - level.start) == cadence_of(task)
 }
 
 spec fn is_at(control: Control, tasks: [Task], time: Int) -> Bool {

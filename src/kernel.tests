@@ -1,3 +1,4 @@
+import random
 import ./plain
 import ./samples
 import ./task_file
@@ -85,4 +86,14 @@ test "it agrees when there are more tasks than a word has bits" {
     i => "task t{i} period={100 + 50 * (i % 4)}us run=1us priority={i * 7 % 40} offset={i % 3}us",
   )
   expect_plain_schedule(task_file.parse(lines.join("\n")).tasks, 700)
+}
+
+test "it agrees when many tasks share a few priorities and cadences" (seed: u64, end: u8) {
+  var rng = random.new(seed)
+  lines = List.filled_by(2 + rng.below(14), i => {
+    cadence = "period={8 * (1 + rng.below(3))}us offset={[0, 0, 3, 16][rng.below(4)]}us"
+    "task t{i} {cadence} run={1 + rng.below(2)}us priority={rng.below(3)}"
+  })
+
+  expect_plain_schedule(task_file.parse(lines.join("\n")).tasks, end)
 }
