@@ -47,3 +47,31 @@ compare_with_distinct 'mixed periods' 1000s 1 '50000 * 2 ^ (i % 4)' 0
 compare_with_distinct 'an offset for each task' 100s 1 100000 'i * 37 % 1000'
 compare_with_distinct 'a period for each task' 100s 1 '100000 + i' 0
 compare_with_distinct 'an overload' 20s 1 '10000 + i % 7' 'i'
+
+# The arguments are a title, and then the program's.
+compare_with_untraced() {
+  title=$1
+  shift
+  untraced=$(cost "$@")
+  mv out untraced_report
+  traced=$(cost "$@" --trace)
+  grep -q ' age is ' out
+  grep -v -e ' age is ' -e '^    *[0-9.]*ms  ' out | cmp - untraced_report
+  expect_close "$title" "$traced" "$untraced"
+}
+
+# Writes a camera with this many filters and actuators, and a chain through each pair. The second
+# argument is the camera's period, and the third is the priority that the actuators lie below.
+cam() {
+  echo "task camera period=$2 run=2ms priority=50 writes=image"
+  for i in $(seq "$1"); do
+    echo "task fast$i period=1ms run=10us priority=$((200 + i))"
+    echo "task filter$i period=100ms run=300us priority=$((40 - i)) offset=$((i * 3))ms" \
+      "reads=image writes=b$i"
+    echo "task act$i period=10ms run=50us priority=$(($3 - i)) reads=$(seq -s, -f b%g "$1")"
+    for j in $(seq "$1"); do echo "chain c$i.$j: camera -> filter$i -> act$j"; done
+  done
+}
+
+cam 15 16.667ms 90 > cam
+compare_with_untraced '225 chains' cam cam --for 300s
