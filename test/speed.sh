@@ -75,3 +75,23 @@ cam() {
 
 cam 15 16.667ms 90 > cam
 compare_with_untraced '225 chains' cam cam --for 300s
+
+# The oldest output comes from a sample that's carried for the whole run.
+cam 15 1000s 90 > slow_camera
+compare_with_untraced 'samples that last' slow_camera slow_camera --for 300s --no-swaps
+
+# Every task of a long chain carries that sample over and over.
+{
+  echo 'task t0 period=1000s run=10us priority=0 writes=b0'
+  for i in $(seq 200); do
+    echo "task t$i period=10ms run=10us priority=$i reads=b$((i - 1)) writes=b$i"
+  done
+  for c in $(seq 5); do echo "chain c$c: $(seq -s ' -> ' -f t%g 0 200)"; done
+} > long
+compare_with_untraced 'long chains' long long --for 100s --no-swaps
+
+# The rows of swaps and plans have trails too, and here their reruns are most of the cost.
+cam 4 16.667ms 90 > old
+cam 4 16.667ms 20 | sed 's/period=1ms/& deadline=100us/' > new
+compare_with_untraced 'swaps' old new --for 50s
+compare_with_untraced 'a plan' old new --for 20s --plan
