@@ -9,11 +9,16 @@ import ./plan { Plan }
 import ./task_file { Change }
 import ./task_set { TaskSet }
 import ./tracker { Delay }
-import ./trail
+import ./trail { Target, Visit }
 import ./workload
 
-// A chain as one version ran it.
-type Side { label: Text, version: read Version, chain: Size }
+// A chain as one version ran it. It has trails only with --trace.
+type Side { label: Text, version: read Version, chain: Size, trails: List<Trail> }
+
+data Trail { age: Delay, visits: List<Visit> }
+
+// Each has an item for each of its version's chains. `plan` is empty unless a plan has steps.
+type Sides { before: List<Side>, after: List<Side>, plan: List<Side> }
 
 // What was found by trying swaps.
 pub type Swaps =
@@ -30,18 +35,27 @@ pub fn text(comparison: Comparison, swaps: Swaps, with_trails: Bool, saved: Save
     flags_if_silent(result, comparison, chain)
   }
 
+  var all = Sides {
+    before: every_side("old", comparison.before, with_trails),
+    after: every_side("new", comparison.after, with_trails),
+    plan: [],
+  }
+
+  if swaps is :planned(plan) and not plan.swaps.is_empty() {
+    all.plan = every_side("plan", plan.rerun.after, with_trails)
+  }
+
   var sections: List<Text> = [heading(comparison)]
   for position in 0..comparison.after.set.chains.size {
     invariant sections.size == position + 1
     invariant every done in 0..position { flags_if_silent(sections[done + 1], comparison, done) }
 
-    sections.push(chain_section(comparison, position, swaps, with_trails))
+    sections.push(chain_section(comparison, position, all, swaps, with_trails))
   }
 
   for chain in comparison.dropped_chains() {
     name = comparison.before.set.chains[chain].name
-    side = Side { label: "old", version: comparison.before, chain }
-    sections.push("chain {name}: DROPPED\n{details([side], with_trails)}")
+    sections.push("chain {name}: DROPPED\n{details([all.before[chain]])}")
   }
 
   if swaps is :planned(plan) { sections.push(plan_section(comparison.after.set, plan)) }
@@ -49,6 +63,33 @@ pub fn text(comparison: Comparison, swaps: Swaps, with_trails: Bool, saved: Save
   sections.push("Troubled chains: {troubled_names(comparison)}\n")
 
   sections.join("\n")
+}
+
+fn every_side(label: Str, version: Version, with_trails: Bool) -> List<Side> {
+  sides_of(label, version, List.filled_by(version.set.chains.size, chain => chain), with_trails)
+}
+
+// Trails take a replay of the run, so ask for all of a version's chains at once.
+fn sides_of(label: Str, version: Version, chains: [Size], with_trails: Bool) -> List<Side> {
+  var sides = chains.map(chain => Side { label, version, chain, trails: [] })
+  if not with_trails { return sides }
+
+  var targets = List<Target>(), owners = List<Size>()
+  for at, chain in chains {
+    tracker = version.outcome.chains[chain]
+    (some(best), some(worst)) = (tracker.best_age, tracker.worst_age) else continue
+    for age in if best == worst { [best][..] } else { [best, worst][..] } {
+      targets.push(Target { chain, age })
+      owners.push(at)
+    }
+  }
+
+  for at, found in trail.retrace(version.set, targets) {
+    visits = found else panic("an age has no trail")
+    sides[owners[at]].trails.push(Trail { age: targets[at].age, visits })
+  }
+
+  sides
 }
 
 fn troubled_names(comparison: Comparison) -> Text {
@@ -96,33 +137,35 @@ spec fn flag(comparison: Comparison, chain: Size) -> [u8] {
   "chain {comparison.after.set.chains[chain].name}: NO OUTPUT\n"
 }
 
-fn chain_section(comparison: Comparison, chain: Size, swaps: Swaps, with_trails: Bool) -> Text {
+fn chain_section(
+  comparison: Comparison,
+  chain: Size,
+  all: Sides,
+  swaps: Swaps,
+  with_trails: Bool,
+) -> Text {
   claim flags_if_silent(result, comparison, chain)
 
   var sides = List<Side>()
-  if comparison.old_position(chain) is some(earlier) {
-    sides.push(Side { label: "old", version: comparison.before, chain: earlier })
-  }
+  if comparison.old_position(chain) is some(earlier) { sides.push(all.before[earlier]) }
 
-  sides.push(Side { label: "new", version: comparison.after, chain })
+  sides.push(all.after[chain])
 
   verdict = comparison.verdict(chain)
   var conclusion = ""
   if verdict.is_troubled and swaps is :single(found) {
     if found[chain] is some(best) {
-      sides.push(Side { label: "swap", version: best.rerun, chain })
+      sides += sides_of("swap", best.rerun, [chain], with_trails)
       conclusion = recommendation(comparison.after, best)
     } else {
       conclusion = "  No single priority swap shortens it safely.\n"
     }
   }
 
-  if swaps is :planned(plan) and not plan.swaps.is_empty() {
-    sides.push(Side { label: "plan", version: plan.rerun.after, chain })
-  }
+  if not all.plan.is_empty() { sides.push(all.plan[chain]) }
 
   name = comparison.after.set.chains[chain].name
-  body = details(sides, with_trails) + budget_line(comparison, chain)
+  body = details(sides) + budget_line(comparison, chain)
   "chain {name}: {title(verdict, comparison.is_cut_short(chain))}\n{body}{conclusion}"
 }
 
@@ -208,7 +251,7 @@ fn deadlines(version: Version) -> Text {
   "{load}, DEADLINES MISSED: {misses.join(", ")}"
 }
 
-fn details(sides: [Side], with_trails: Bool) -> Text {
+fn details(sides: [Side]) -> Text {
   var out = ""
   paths = sides.map(side => side.task_names().join(" -> "))
   if paths.all(path => path == paths[0]) {
@@ -225,7 +268,7 @@ fn details(sides: [Side], with_trails: Bool) -> Text {
 
   for side in sides {
     for remark in side.remarks() { out.add("  {side.label}: {remark}\n") }
-    if with_trails { out.add(side.trails()) }
+    out.add(side.trail_lines())
   }
 
   out
@@ -306,16 +349,17 @@ fn Side.remarks(self) -> List<Text> {
   remarks
 }
 
-fn Side.trails(self) -> Text {
-  tracker = @version.outcome.chains[@chain]
-  (some(best), some(worst)) = (tracker.best_age, tracker.worst_age) else return ""
-  if best == worst { return @trail("best and worst", best) }
-  @trail("best", best) + @trail("worst", worst)
+fn Side.trail_lines(self) -> Text {
+  match @trails {
+    [both] => @trail("best and worst", both)
+    [best, worst] => @trail("best", best) + @trail("worst", worst)
+    else => ""
+  }
 }
 
-fn Side.trail(self, kind: Str, age: Delay) -> Text {
+fn Side.trail(self, kind: Str, found: Trail) -> Text {
   chain = @version.set.chains[@chain]
-  visits = trail.retrace(@version.set, chain, age) else panic("an age has no trail")
+  Trail { age, visits } = found
   names = @task_names()
   var rows = List<List<Text>>(), input = "takes a sample"
   for stage, visit in visits {

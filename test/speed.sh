@@ -88,7 +88,7 @@ compare_with_untraced 'samples that last' slow_camera slow_camera --for 300s --n
   done
   for c in $(seq 5); do echo "chain c$c: $(seq -s ' -> ' -f t%g 0 200)"; done
 } > long
-compare_with_untraced 'long chains' long long --for 100s --no-swaps
+compare_with_untraced 'long chains' long long --for 30s --no-swaps
 
 # The rows of swaps and plans have trails too, and here their reruns are most of the cost.
 cam 4 16.667ms 90 > old
