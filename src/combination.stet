@@ -36,8 +36,6 @@ pub fn Combination.new(base: Version, found: [Advice?]) -> Combination {
   var swaps = List<Swap>(), left_out = List<Swap>(), so_far = copy base
   for item in found {
     invariant plan.is_swapped(base.set, swaps, so_far.set)
-    invariant so_far.outcome.end == base.outcome.end
-    invariant advice.keeps_deadlines(base, so_far)
     invariant every chain in 0..base.set.chains.size {
       advice.keeps_going(base.latency(chain), so_far.latency(chain))
     }

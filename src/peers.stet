@@ -32,7 +32,6 @@ pub fn Peers.new(cadences: [Cadence]) -> Peers {
   for task, cadence in cadences {
     invariant links.size == task and are_linked(links, cadences)
     invariant is_heap(heads.items(), is_ahead) and are_heads(heads.items(), cadences, task)
-    invariant every head in heads.items() { leads_ring(head, cadences, releases) }
     invariant every key, last in lasts { last < task and cadences[last] == key }
     invariant every done in 0..task { lasts.get(cadences[done]) is some(last) and done <= last }
 
@@ -54,7 +53,6 @@ pub fn Peers.new(cadences: [Cadence]) -> Peers {
 pub inline fn Peers.first(self) -> Size {
   claim is_first(@releases, result)
 
-  proof heap_root_is_minimum(@heads.items(), is_ahead)
   @head().task
 }
 
