@@ -1,7 +1,7 @@
 # Notes
 
 ## Open questions about the spec
-None.
+- Is a stalled chain "slower" in a saved file if its worst age grows, though it waits no longer? For now it isn't, as for a recommended swap: a stalled chain goes by its wait alone, and no "But it slows" line names it. So such a swap is saved. If the chain then flows, comparing the new file with the saved one titles it SLOWER.
 
 ## Rules that must always hold
 1. Every age that I'm shown comes from a real sequence of reads and writes, and is exactly the output's time minus the sample's time.

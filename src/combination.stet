@@ -98,6 +98,10 @@ fn slowed_chains(base: Version, rerun: Version) -> BitSet {
 }
 
 fn is_slowed(before: Latency, after: Latency) -> Bool {
+  // The report goes by `is_worsened` to name the chains that a swap slows.
+  claim result
+    == (before is :flowing(_, _) and after is :flowing(_, _) and latency.is_worsened(before, after))
+
   (:flowing(old_age, old_reaction), :flowing(age, reaction)) = (before, after) else return false
   age > old_age or reaction > old_reaction
 }

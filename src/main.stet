@@ -256,7 +256,8 @@ fn main() -> u8 {
         or (last Plan.new(from) returned plan
           and identical(from, made.comparison)
           and chosen == plan.swaps)
-        or (last Combination.new(base, _) returned combination
+        or (last Combination.new(base, found) returned combination
+          and (last search.best_swaps returned recommended and identical(found, recommended))
           and identical(base, made.comparison.after)
           and chosen == combination.swaps))
   }
