@@ -7,6 +7,7 @@ import ./micros
 import ./plain_report
 import ./plain_rules { Run }
 import ./samples
+import ./sets { drive, with_priorities, with_settings }
 import ./task_file
 import ./task_set { TaskSet }
 
@@ -389,13 +390,6 @@ test "bad input is refused with 2" with scenarios {
   })
 }
 
-const drive = """
-  task pedal period=10ms run=1ms priority=2 writes=p
-  task motor period=10ms run=1ms priority=1 reads=p
-  chain drive: pedal -> motor
-
-  """
-
 test "a period that drifts against another is followed to its worst age" with scenarios {
   report = """
     Ran each task set for 300072.002ms.
@@ -407,26 +401,23 @@ test "a period that drifts against another is followed to its worst age" with sc
            best age  worst age  worst reaction  overwritten unread
       old      10ms       10ms            20ms          0 of 30008
       new       2ms   11.999ms            22ms          3 of 30008
-      new: 3 samples overwritten in p, unread by motor
+      new: 3 samples overwritten in position, unread by motor
       No single priority swap shortens it safely.
 
     Troubled chains: drive
 
     """
-  old_text = drive.replace("reads=p", "reads=p offset=9ms")
-  new_text = old_text.replace("motor period=10ms", "motor period=10.001ms").replace("9ms", "1ms")
+  old_text = with_settings(drive, "motor offset=9ms")
+  new_text = with_settings(drive, "motor period=10.001ms offset=1ms")
   with_tool(() => {
     expect run_on(old_text, new_text) == CommandResult { exit_code: 1, stdout: report }
   })
 }
 
 test "a swap isn't recommended if it misses a deadline late in a long cycle" with scenarios {
-  new_text = """
-    task pedal period=10ms run=1ms priority=1 writes=p
-    task motor period=10ms run=1ms priority=3 reads=p deadline=2ms
-    task radio period=10.001ms run=1ms priority=2 offset=3ms
-    chain drive: pedal -> motor
-    """
+  old_text = with_priorities(drive, [3, 2])
+  new_text = with_settings(drive, "pedal priority=1; motor priority=3 deadline=2ms")
+    + "task radio period=10.001ms run=1ms priority=2 offset=3ms"
   report = """
     Ran each task set for 300068ms.
     old: load 20.0%, no deadline missed
@@ -442,7 +433,6 @@ test "a swap isn't recommended if it misses a deadline late in a long cycle" wit
     Troubled chains: drive
 
     """
-  old_text = drive.replace("priority=2", "priority=3").replace("priority=1", "priority=2")
   with_tool(() => {
     expect run_on(old_text, new_text) == CommandResult { exit_code: 1, stdout: report }
   })
@@ -516,11 +506,7 @@ test "a set's jobs are counted over the run that the other set needs" with scena
 }
 
 test "a typo in a chain's name doesn't hide a slowdown" with scenarios {
-  new_text = """
-    task pedal period=10ms run=1ms priority=1 writes=p
-    task motor period=10ms run=1ms priority=2 reads=p
-    chain driev: pedal -> motor
-    """
+  new_text = with_priorities(drive, [1, 2]).replace("drive", "driev")
   report = """
     Ran each task set for 70ms.
     old: load 20.0%, no deadline missed
@@ -546,11 +532,7 @@ test "a typo in a chain's name doesn't hide a slowdown" with scenarios {
 
 test "dropped chains are named last, in the old file's order, and get no swaps" with scenarios {
   old_text = drive.replace("chain", "chain sense: pedal\nchain") + "chain act: motor"
-  new_text = """
-    task pedal period=10ms run=1ms priority=1 writes=p
-    task motor period=10ms run=1ms priority=2 reads=p
-    chain drive: pedal -> motor
-    """
+  new_text = with_priorities(drive, [1, 2])
   report = """
     Ran each task set for 70ms.
     old: load 20.0%, no deadline missed
@@ -651,25 +633,17 @@ test "the best swap of 18 tasks is found, though it's of the 9th and the 18th" w
   })
 }
 
-const pedal_and_motor = """
-  task pedal period=10ms run=1ms priority=2 writes=position
-  task motor period=10ms run=1ms priority=1 reads=position
-  chain drive: pedal -> motor
-
-  """
-
 test "a budget can't name a chain that only the other file has" with scenarios {
-  old_text = "{pedal_and_motor}chain sense: pedal\n"
-  new_text = "{pedal_and_motor}budget drive age=5ms\nbudget sense age=5ms\n"
+  old_text = "{drive}chain sense: pedal\n"
+  new_text = "{drive}budget drive age=5ms\nbudget sense age=5ms\n"
   with_tool(() => {
     expect run_on(old_text, new_text) == refusal("new:5: there is no chain named sense")
   })
 }
 
 test "a chain may get slower within its budget, and equal is within" with scenarios {
-  old_text = "{pedal_and_motor}budget drive age=2.5ms reaction=15ms\n"
-  new_text = "budget drive reaction=15ms age=2.5ms\n"
-    + pedal_and_motor.replace("run=1ms priority=1", "run=1.5ms priority=1")
+  old_text = "{drive}budget drive age=2.5ms reaction=15ms\n"
+  new_text = "budget drive reaction=15ms age=2.5ms\n" + with_settings(drive, "motor run=1.5ms")
   report = """
     Ran each task set for 70ms.
     old: load 20.0%, no deadline missed
@@ -1095,13 +1069,6 @@ test "following a plan gives its rows, with no job newly late and no chain newly
   })
 }
 
-const pedal_first = """
-  task pedal period=10ms run=1ms priority=10 writes=position
-  task motor period=10ms run=1ms priority=9 reads=position
-  chain drive: pedal -> motor
-
-  """
-
 const motor_first = [
   "# The motor now goes first.",
   "task pedal  period=10ms run=1ms priority=9  writes=position  # was priority=10",
@@ -1151,10 +1118,10 @@ test "--save changes two priorities, and keeps comments, spacing and line ending
 
     """
   with_tool(() => {
-    expect run_on(pedal_first, motor_first, "--save tuned")
+    expect run_on(drive, motor_first, "--save tuned")
       == CommandResult { exit_code: 1, stdout: motor_first_report }
     expect read_file("tuned") == motor_first_tuned
-    expect read_file("old") == pedal_first and read_file("new") == motor_first
+    expect read_file("old") == drive and read_file("new") == motor_first
     expect run_command("old tuned --no-swaps") == CommandResult { exit_code: 0, stdout: rerun }
   })
 }
@@ -1275,15 +1242,14 @@ test "with no changes, an exact copy replaces the file" with scenarios {
     """
   with_tool(() => {
     write_file("copy", "something else\n")
-    expect run_on(pedal_first, pedal_first, "--save copy")
-      == CommandResult { exit_code: 0, stdout: report }
-    expect read_file("copy") == pedal_first
+    expect run_on(drive, drive, "--save copy") == CommandResult { exit_code: 0, stdout: report }
+    expect read_file("copy") == drive
   })
 }
 
 test "--save is refused with --no-swaps" with scenarios {
   with_tool(() => {
-    result = run_on(pedal_first, motor_first, "--save tuned --no-swaps")
+    result = run_on(drive, motor_first, "--save tuned --no-swaps")
     expect result.exit_code == 2 and result.stdout == ""
     expect result.stderr.contains("--save can't be used with --no-swaps")
     expect read_file("tuned") is none
@@ -1293,7 +1259,7 @@ test "--save is refused with --no-swaps" with scenarios {
 test "if the file can't be saved, the report has no Saved line, and the exit code is 3"
     with scenarios {
   with_tool(() => {
-    expect run_on(pedal_first, motor_first, "--save old/tuned") == CommandResult {
+    expect run_on(drive, motor_first, "--save old/tuned") == CommandResult {
       exit_code: 3,
       stdout: motor_first_report.replace("Saved tuned: pedal 9 -> 10, motor 10 -> 9.\n\n", ""),
       stderr: "how-old: couldn't save old/tuned: it isn't a folder\n",
@@ -1500,7 +1466,7 @@ test "if the save fails, no swap is said to be left out" with scenarios {
 test "a job that was late already doesn't keep a swap from being saved" with scenarios {
   late = "{motor_first}\ntask log period=10ms run=2ms priority=0 deadline=1ms"
   with_tool(() => {
-    result = run_on(pedal_first, late, "--save tuned")
+    result = run_on(drive, late, "--save tuned")
     expect_line(result, 1, "Saved tuned: pedal 9 -> 10, motor 10 -> 9.")
     expect result.stdout.contains("DEADLINES MISSED") and result.stderr == ""
   })
@@ -1564,16 +1530,16 @@ test "no file is written without --save, or by a run that exits with 2" with sce
     ("chain drive: pedal", "--save old", 2),
   )
   with_tool(() => {
-    expect run_on(pedal_first, new_text, options).exit_code == exit_code
+    expect run_on(drive, new_text, options).exit_code == exit_code
     expect file_names() == ["new", "old"]
-    expect read_file("old") == pedal_first and read_file("new") == new_text
+    expect read_file("old") == drive and read_file("new") == new_text
   })
 }
 
 test "a full disk leaves the file as it was, and exits with 3 even if all is well" with scenarios {
-  new_text = each(motor_first, pedal_first)
+  new_text = each(motor_first, drive)
   with_tool(() => {
-    unsaved = run_on(pedal_first, new_text)
+    unsaved = run_on(drive, new_text)
     main_host().edit_disk(disk => disk.free_bytes = 10)
     expect run_command("old new --save new") == CommandResult {
       exit_code: 3,
@@ -1589,7 +1555,7 @@ test "a kill, a power loss or a failing disk never leaves the file half written"
   file = each("new", "tuned")
   with_tool(() => {
     // With the second old set, the exit code is 0, and the check then requires the save to last.
-    write_file("old", each(pedal_first, motor_first))
+    write_file("old", each(drive, motor_first))
     write_file("new", motor_first)
     scenarios.check_all_or_nothing("old new --save {file}")
   })
@@ -1597,7 +1563,7 @@ test "a kill, a power loss or a failing disk never leaves the file half written"
 
 test "two runs may save the same file at once" with scenarios {
   with_tool(() => {
-    write_file("old", pedal_first)
+    write_file("old", drive)
     write_file("new", motor_first)
     scenarios.check_concurrent("old new --save tuned", "old old --save tuned")
   })
@@ -1798,7 +1764,7 @@ const with_a_budget = "{motor_first}\nbudget drive age=5ms"
 
 test "an edit that's made to the new file during the run isn't saved over" with scenarios {
   with_tool(() => {
-    unsaved = run_on(pedal_first, motor_first)
+    unsaved = run_on(drive, motor_first)
 
     // By the fifth operation, both files have been read and nothing has been saved.
     (result, _) = sim.pause_at_file_operation(
@@ -1849,7 +1815,7 @@ test "an edit to the new file is lost only in the instant before it's replaced" 
     var losses = 0
     for operation in 1..100 {
       for name in ["new", "link"] { io.remove("./{name}") }
-      write_file("old", pedal_first)
+      write_file("old", drive)
       write_file("new", motor_first)
       file_details.make_symlink("new", "link")
       (result, pause) = sim.pause_at_file_operation(
@@ -1885,7 +1851,7 @@ test "an edit to the new file is lost only in the instant before it's replaced" 
 test "an edit to the new file doesn't keep another file from being saved" with scenarios {
   change = each(Edit.all)
   with_tool(() => {
-    write_file("old", pedal_first)
+    write_file("old", drive)
     write_file("new", motor_first)
     write_file("tuned", "something else")
     (result, _) = sim.pause_at_file_operation(

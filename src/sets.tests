@@ -1,0 +1,40 @@
+// The written-out task sets that tests share, and ways to vary one. samples.tests has random ones.
+
+// The writer runs first, so each sample comes out in the period that it's taken in.
+pub const drive = """
+  task pedal period=10ms run=1ms priority=2 writes=position
+  task motor period=10ms run=1ms priority=1 reads=position
+  chain drive: pedal -> motor
+
+  """
+
+// Changes or adds the settings of some tasks, as in "pedal run=2ms offset=1ms; motor priority=3".
+pub fn with_settings(set: Str, changes: Str) -> Text {
+  var lines = set.split('\n').map(line => copy line)
+  for change in changes.split(';') {
+    [name, ..] = change.words().list() else panic("a change begins with a task's name")
+    at = lines.find_where(line => line.starts_with("task {name} ")) else panic("no such task")
+    var words = lines[at].words().map(word => copy word)
+    for setting in change.words().list()[1..] {
+      words.retain(word => not word.starts_with("{setting.cut('=').0}="))
+      words.push(setting)
+    }
+
+    lines[at] = words.join(" ")
+  }
+
+  lines.join("\n")
+}
+
+// Gives the tasks these priorities, in the order that they're listed, and changes no other byte.
+pub fn with_priorities(set: Str, priorities: [Int]) -> Text {
+  parts = set.split_text("priority=").list()
+  if parts.size != priorities.size + 1 { panic("each task needs a priority") }
+  var text = copy parts[0]
+  for at, priority in priorities {
+    rest = parts[at + 1]
+    text.add("priority={priority}{rest[rest.skip(0, ascii_set("-0123456789"))..]}")
+  }
+
+  text
+}
