@@ -7,15 +7,9 @@ import ./micros
 import ./plain_report
 import ./plain_rules { Run }
 import ./samples
-import ./sets { drive, with_priorities, with_settings }
+import ./sets { backward, drive, heavy_drive, with_priorities, with_settings }
 import ./task_file
 import ./task_set { TaskSet }
-
-const pair = """
-  task a period=10ms run=2ms priority=2 writes=x
-  task b period=10ms run=3ms priority=1 reads=x
-  chain c: a -> b
-  """
 
 fn with_tool(scene: fn()) { scenarios.run(main, autostart: false, scene) }
 
@@ -36,63 +30,62 @@ test "an update that meets every deadline can still slow a chain" with scenarios
     old: load 50.0%, no deadline missed
     new: load 35.0%, no deadline missed
 
-    chain c: SLOWER
-      a -> b
+    chain drive: SLOWER
+      pedal -> motor
            best age  worst age  worst reaction  overwritten unread
       old       5ms        5ms            15ms             0 of 12
       new       5ms        5ms            25ms             5 of 12
-      new: 5 samples overwritten in x, unread by b
+      new: 5 samples overwritten in position, unread by motor
       No single priority swap shortens it safely.
 
-    Troubled chains: c
+    Troubled chains: drive
 
     """
   with_tool(() => {
-    expect run_on(pair, pair.replace("b period=10ms", "b period=20ms"))
+    expect run_on(heavy_drive, with_settings(heavy_drive, "motor period=20ms"))
       == CommandResult { exit_code: 1, stdout: report }
   })
 }
 
 test "an update that changes nothing has no trouble" with scenarios {
   with_tool(() => {
-    expect_line(run_on(pair, pair), 0, "chain c: same worst case")
-    expect_line(run_on(pair, pair), 0, "Troubled chains: none")
+    expect_line(run_on(drive, drive), 0, "chain drive: same worst case")
+    expect_line(run_on(drive, drive), 0, "Troubled chains: none")
   })
 }
 
-const backward = pair.replace("priority=1", "priority=3")
-
 test "a recommended swap is shown with its rerun, unless swaps are turned off" with scenarios {
   section = """
-    chain c: SLOWER
-      a -> b
+    chain drive: SLOWER
+      pedal -> motor
             best age  worst age  worst reaction  overwritten unread
       old        5ms        5ms            15ms              0 of 7
       new       10ms       10ms            20ms              0 of 7
       swap       5ms        5ms            15ms              0 of 7
-      Swap the priorities of a (2) and b (3). The rerun adds no missed deadline.
+      Swap the priorities of pedal (2) and motor (3). The rerun adds no missed deadline.
 
-    Troubled chains: c
+    Troubled chains: drive
 
     """
   with_tool(() => {
-    expect run_on(pair, backward).stdout.ends_with(section)
-    expect not run_on(pair, backward, "--no-swaps").stdout.lower_ascii().contains("swap")
+    expect run_on(heavy_drive, backward(heavy_drive)).stdout.ends_with(section)
+    expect not run_on(heavy_drive, backward(heavy_drive), "--no-swaps").stdout
+      .lower_ascii()
+      .contains("swap")
   })
 }
 
 test "a swap that would miss a deadline isn't recommended" with scenarios {
   with_tool(() => {
-    result = run_on(pair, backward.replace("reads=x", "reads=x deadline=4ms"))
+    result = run_on(heavy_drive, with_settings(backward(heavy_drive), "motor deadline=4ms"))
     expect_line(result, 1, "  No single priority swap shortens it safely.")
   })
 }
 
 test "a recommendation names the chains that pay for it" with scenarios {
-  both_ways =
-    backward.replace("writes=x", "writes=x reads=y").replace("reads=x", "reads=x writes=y")
+  both_ways = with_settings(backward(heavy_drive), "pedal reads=speed; motor writes=speed")
   with_tool(() => {
-    result = run_on(pair, "{both_ways}\nchain back: b -> a")
+    result = run_on(heavy_drive, "{both_ways}chain back: motor -> pedal")
     expect_line(
       result,
       1,
@@ -104,63 +97,66 @@ test "a recommendation names the chains that pay for it" with scenarios {
 test "--trace lists the reads and writes behind each age" with scenarios {
   trails = """
       old: best and worst age is 5ms - 0ms = 5ms
-        0ms  a takes a sample
-        2ms  a writes x
-        2ms  b reads x
-        5ms  b gives the output
+        0ms  pedal takes a sample
+        2ms  pedal writes position
+        2ms  motor reads position
+        5ms  motor gives the output
       new: best age is 5ms - 0ms = 5ms
-        0ms  a takes a sample
-        2ms  a writes x
-        2ms  b reads x
-        5ms  b gives the output
+        0ms  pedal takes a sample
+        2ms  pedal writes position
+        2ms  motor reads position
+        5ms  motor gives the output
       new: worst age is 13ms - 0ms = 13ms
-         0ms  a takes a sample
-         2ms  a writes x
-        10ms  b reads x
-        13ms  b gives the output
+         0ms  pedal takes a sample
+         2ms  pedal writes position
+        10ms  motor reads position
+        13ms  motor gives the output
       No single priority swap shortens it safely.
 
-    Troubled chains: c
+    Troubled chains: drive
 
     """
   with_tool(() => {
-    result = run_on(pair, pair.replace("a period=10ms", "a period=20ms"), "--trace")
+    result = run_on(heavy_drive, with_settings(heavy_drive, "pedal period=20ms"), "--trace")
     expect result.stdout.ends_with(trails)
   })
 }
 
-// Each is a change to `pair` that leaves its chain with no output.
-table Silence | from: Str | to: Str                                       | reason: Str {
-  renamed     | "reads=x" | "reads=y"                                     | "b reads no buffer that a writes"
-  starved     | "chain"   | "task h period=1ms run=1ms priority=9\nchain" | "a never ran"
-  unfinished  | "run=3ms" | "run=3s"                                      | "b never finished a job that had a sample"
-  drowned     | "chain"   | "task w period=10ms run=1ms priority=2 writes=x\nchain" | "b never read a sample from a"
+// Each of these sets has a chain with no output.
+table Silence | set: Text                                       | reason: Str {
+  renamed     | with_settings(drive, "motor reads=speed")       | "motor reads no buffer that pedal writes"
+  starved     | "{drive}task hog period=1ms run=1ms priority=9" | "pedal never ran"
+  unfinished  | with_settings(drive, "motor run=3s")            | "motor never finished a job that had a sample"
+  drowned     | "{drive}task noise period=10ms run=1ms priority=2 writes=position" | "motor never read a sample from pedal"
 }
 
 test "a chain with no output is flagged with its cause, even if it had none before" with scenarios {
   silence = each(Silence.all)
-  broken = pair.replace(silence.from, silence.to)
   with_tool(() => {
-    for old_text in [pair, broken[..]] {
-      result = run_on(old_text, broken, "--trace")
-      expect_line(result, 1, "chain c: NO OUTPUT")
+    for old_text in [drive, silence.set[..]] {
+      result = run_on(old_text, silence.set, "--trace")
+      expect_line(result, 1, "chain drive: NO OUTPUT")
       expect_line(result, 1, "  new: no output, since {silence.reason}")
-      expect_line(result, 1, "Troubled chains: c")
+      expect_line(result, 1, "Troubled chains: drive")
     }
 
-    expect_line(run_on(broken, pair), 0, "chain c: recovered")
+    expect_line(run_on(silence.set, drive), 0, "chain drive: recovered")
   })
 }
 
 test "a chain that stops partway is flagged as stalled" with scenarios {
   with_tool(() => {
     result = run_on(
-      pair,
-      "{pair}\ntask h period=10ms run=10ms priority=9 offset=30ms",
+      heavy_drive,
+      "{heavy_drive}task h period=10ms run=10ms priority=9 offset=30ms",
       "--for 0.1s --no-swaps",
     )
-    expect_line(result, 1, "new: load 150.0% (OVERLOADED), DEADLINES MISSED: 7 by a, 7 by b")
-    expect_line(result, 1, "chain c: STALLED")
+    expect_line(
+      result,
+      1,
+      "new: load 150.0% (OVERLOADED), DEADLINES MISSED: 7 by pedal, 7 by motor",
+    )
+    expect_line(result, 1, "chain drive: STALLED")
     expect_line(result, 1, "  new       5ms        5ms       over 80ms              0 of 3")
     expect_line(
       result,
@@ -186,20 +182,21 @@ test "an overload is found, however slight it is" with scenarios {
 
 test "a slower chain is flagged, even if the old set's run ended during a stall" with scenarios {
   // The log holds up the old chain from 990ms. The new one's worst reaction is 20ms.
-  logging = "{pair}\ntask log period=1s run=8ms priority=9 offset=990ms"
+  logging = "{heavy_drive}task log period=1s run=8ms priority=9 offset=990ms"
   (length, old_wait) = each(("998ms", "18ms"), ("1002ms", "22ms"))
   with_tool(() => {
-    result = run_on(logging, backward, "--for {length}")
-    expect_line(result, 1, "chain c: SLOWER")
+    result = run_on(logging, backward(heavy_drive), "--for {length}")
+    expect_line(result, 1, "chain drive: SLOWER")
     expect result.stdout.contains("5ms       over {old_wait}")
   })
 }
 
 test "a missed deadline or an overload is trouble, though the chains are fine" with scenarios {
   with_tool(() => {
-    late = run_on(pair, pair.replace("reads=x", "reads=x deadline=4ms"), "--for 70ms")
-    expect_line(late, 1, "new: load 50.0%, DEADLINES MISSED: 7 by b")
-    overloaded = run_on(pair, "{pair}\ntask h period=10ms run=6ms priority=0 deadline=1s")
+    late = run_on(heavy_drive, with_settings(heavy_drive, "motor deadline=4ms"), "--for 70ms")
+    expect_line(late, 1, "new: load 50.0%, DEADLINES MISSED: 7 by motor")
+    overloaded =
+      run_on(heavy_drive, "{heavy_drive}task h period=10ms run=6ms priority=0 deadline=1s")
     expect_line(overloaded, 1, "new: load 110.0% (OVERLOADED), no deadline missed")
     expect late.stdout.ends_with("none\n") and overloaded.stdout.ends_with("none\n")
   })
@@ -207,35 +204,37 @@ test "a missed deadline or an overload is trouble, though the chains are fine" w
 
 test "chains are paired by name, and one that's in only one set is still shown" with scenarios {
   with_tool(() => {
-    result = run_on("{pair}\nchain gone: a", "chain fresh: b\n{pair}")
-    expect_line(result, 1, "chain c: same worst case")
+    result = run_on("{drive}chain gone: pedal", "chain fresh: motor\n{drive}")
+    expect_line(result, 1, "chain drive: same worst case")
     expect_line(result, 1, "chain gone: DROPPED")
     expect_line(result, 1, "chain fresh: only in the new set")
     expect_line(result, 1, "Troubled chains: gone")
-    expect_line(run_on(pair, "chain fresh: b\n{pair}"), 0, "chain fresh: only in the new set")
+    expect_line(run_on(drive, "chain fresh: motor\n{drive}"), 0, "chain fresh: only in the new set")
   })
 }
 
 test "a chain that takes a shorter path is faster, and both paths are shown" with scenarios {
   with_tool(() => {
-    looped = pair.replace("reads=x", "reads=x,y writes=y")
-    result = run_on(looped.replace("a -> b", "a -> b -> b"), pair)
-    expect result.stdout.contains("chain c: faster\n  old: a -> b -> b\n  new: a -> b\n")
+    looped = with_settings(drive, "motor reads=position,speed writes=speed")
+    result = run_on(looped.replace("pedal -> motor", "pedal -> motor -> motor"), drive)
+    expect result.stdout.contains(
+      "chain drive: faster\n  old: pedal -> motor -> motor\n  new: pedal -> motor\n"
+    )
     expect result.exit_code == 0
   })
 }
 
 test "a short run says that it may have missed something" with scenarios {
   with_tool(() => {
-    expect run_on(pair, pair, "--for 69ms").stdout.contains("may not cover the whole schedule")
-    expect not run_on(pair, pair, "--for 70ms").stdout.contains("may not cover")
+    expect run_on(drive, drive, "--for 69ms").stdout.contains("may not cover the whole schedule")
+    expect not run_on(drive, drive, "--for 70ms").stdout.contains("may not cover")
   })
 }
 
 test "a run is short if it's short for either set" with scenarios {
-  // This needs 120ms, and `pair` needs 70ms.
-  slow = pair.replace("b period=10ms", "b period=20ms")
-  (old_text, new_text) = each((pair[..], slow[..]), (slow[..], pair[..]))
+  // This needs 120ms, and `drive` needs 70ms.
+  slow = with_settings(drive, "motor period=20ms")
+  (old_text, new_text) = each((drive[..], slow[..]), (slow[..], drive[..]))
   with_tool(() => {
     expect run_on(old_text, new_text, "--for 119ms").stdout.contains("may not cover")
     expect not run_on(old_text, new_text, "--for 120ms").stdout.contains("may not cover")
@@ -244,8 +243,8 @@ test "a run is short if it's short for either set" with scenarios {
 }
 
 test "no run is long enough for an overloaded set" with scenarios {
-  overloaded = "{pair}\ntask h period=10ms run=6ms priority=0 deadline=1s"
-  (old_text, new_text) = each((pair[..], overloaded[..]), (overloaded[..], pair[..]))
+  overloaded = "{heavy_drive}task h period=10ms run=6ms priority=0 deadline=1s"
+  (old_text, new_text) = each((heavy_drive[..], overloaded[..]), (overloaded[..], heavy_drive[..]))
   options = each("", "--for 100s")
   with_tool(() => {
     expect run_on(old_text, new_text, options).stdout.contains("may not cover")
@@ -326,13 +325,16 @@ test "every trail is the one that the plain model finds" (seed: u64, update: u64
 }
 
 test "the cause of a silence names the right tasks, further down a chain too" with scenarios {
-  longer =
-    "{pair.replace("reads=x", "reads=x writes=y")} -> d\ntask d period=10ms run=1ms priority=0"
+  longer = with_settings(drive, "motor writes=speed").replace("-> motor", "-> motor -> dial")
+    + "task dial period=10ms run=1ms priority=0"
   (rest, reason) = each(
-    ("", "d reads no buffer that b writes"),
-    (" reads=y\ntask w period=10ms run=1ms priority=1 writes=y", "d never read a sample from b"),
+    ("", "dial reads no buffer that motor writes"),
+    (
+      " reads=speed\ntask noise period=10ms run=1ms priority=1 writes=speed",
+      "dial never read a sample from motor",
+    ),
   )
-  with_tool(() => expect_line(run_on(pair, longer + rest), 1, "  new: no output, since {reason}"))
+  with_tool(() => expect_line(run_on(drive, longer + rest), 1, "  new: no output, since {reason}"))
 }
 
 test "a run is short if the schedule takes too long to repeat for any run" with scenarios {
@@ -379,12 +381,12 @@ fn refusal(message: Str) -> CommandResult {
 
 test "bad input is refused with 2" with scenarios {
   with_tool(() => {
-    expect run_on(pair, "{pair}\nchain d: z") == refusal("new:4: there is no task named z")
-    expect run_on("", pair) == refusal("old: there are no chains")
+    expect run_on(drive, "{drive}chain other: z") == refusal("new:4: there is no task named z")
+    expect run_on("", drive) == refusal("old: there are no chains")
     expect run_command("absent new") == refusal("absent: no such file or folder")
-    expect run_on(pair, pair, "--for 0ms")
+    expect run_on(drive, drive, "--for 0ms")
       == refusal("--for has to be a time from 1us to 1e9s, such as 500ms")
-    expect run_on(pair, pair.replace("10ms", "1e9s"))
+    expect run_on(drive, drive.replace("10ms", "1e9s"))
       == refusal("these tasks need a run of over 1e9s, so choose a length with --for")
     expect run_command("old").exit_code == 2
   })
@@ -566,9 +568,9 @@ test "dropped chains are named last, in the old file's order, and get no swaps" 
 
 test "a dropped chain is troubled even if it had no output" with scenarios {
   with_tool(() => {
-    result = run_on("{pair}\nchain dead: b -> a", pair)
+    result = run_on("{drive}chain dead: motor -> pedal", drive)
     expect_line(result, 1, "chain dead: DROPPED")
-    expect_line(result, 1, "  old: no output, since a reads no buffer that b writes")
+    expect_line(result, 1, "  old: no output, since pedal reads no buffer that motor writes")
     expect_line(result, 1, "Troubled chains: dead")
   })
 }
@@ -723,23 +725,26 @@ test "the tighter of the two budgets counts, even for a chain that's faster or n
 test "the budget line comes after remarks and trails, and before the lines about swaps"
     with scenarios {
   ending = """
-        13ms  b gives the output
+        13ms  motor gives the output
       Budget: age 6ms (7ms over).
       No single priority swap shortens it safely.
 
-    Troubled chains: c
+    Troubled chains: drive
 
     """
   with_tool(() => {
-    result =
-      run_on("{pair}\nbudget c age=6ms", pair.replace("a period=10ms", "a period=20ms"), "--trace")
+    result = run_on(
+      "{heavy_drive}budget drive age=6ms",
+      with_settings(heavy_drive, "pedal period=20ms"),
+      "--trace",
+    )
     expect result.stdout.ends_with(ending)
   })
 }
 
 test "the longest budget gives an exact margin" with scenarios {
   with_tool(() => {
-    result = run_on(pair, "{pair}\nbudget c reaction=1e9s")
+    result = run_on(heavy_drive, "{heavy_drive}budget drive reaction=1e9s")
     expect_line(result, 0, "  Budget: reaction 1000000000000ms (999999999985ms spare).")
   })
 }
@@ -960,7 +965,7 @@ test "a plan turns a backward chain around in two steps" with scenarios {
 
 test "there's a plan section even if all is well" with scenarios {
   with_tool(() => {
-    result = run_on(pair, pair, "--plan")
+    result = run_on(drive, drive, "--plan")
     expect result.stdout.ends_with(
       "0 of 7\n\nPlan:\n  No swaps.\n  Still troubled: none\n\nTroubled chains: none\n"
     )
@@ -970,7 +975,7 @@ test "there's a plan section even if all is well" with scenarios {
 
 test "--plan is refused with --no-swaps" with scenarios {
   with_tool(() => {
-    result = run_on(pair, backward, each("--plan --no-swaps", "--no-swaps --plan"))
+    result = run_on(drive, backward(drive), each("--plan --no-swaps", "--no-swaps --plan"))
     expect result.exit_code == 2 and result.stdout == ""
     expect result.stderr.contains("--plan can't be used with --no-swaps")
   })
@@ -1755,7 +1760,11 @@ test "a chain needs its old first task and, later on, its old last one" with sce
 
 test "a chain's ends go by their names, and not by where they're listed" with scenarios {
   with_tool(() => {
-    expect_line(run_on(pair, pair.lines().reversed().join("\n")), 0, "chain c: same worst case")
+    expect_line(
+      run_on(drive, drive.lines().reversed().join("\n")),
+      0,
+      "chain drive: same worst case",
+    )
     expect_line(run_on(drive, drive.replace("motor", "engine")), 1, "chain drive: CUT SHORT")
   })
 }

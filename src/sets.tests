@@ -8,6 +8,12 @@ pub const drive = """
 
   """
 
+// Each task has a run time of its own, so a figure shows whose time it counts.
+pub const heavy_drive = with_settings(drive, "pedal run=2ms; motor run=3ms")
+
+// Has the motor run before the pedal, so that it gets each sample a period late.
+pub fn backward(set: Str) -> Text { with_settings(set, "motor priority=3") }
+
 // Changes or adds the settings of some tasks, as in "pedal run=2ms offset=1ms; motor priority=3".
 pub fn with_settings(set: Str, changes: Str) -> Text {
   var lines = set.split('\n').map(line => copy line)
