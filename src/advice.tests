@@ -1,13 +1,9 @@
 import ./plain_rules { Run }
 import ./samples
+import ./sets { with_settings }
 import ./task_file
 
-// The reader runs before the writer, so it gets each sample a period late.
-const backward = """
-  task a period=10us run=2us priority=1 writes=x
-  task b period=10us run=3us priority=2 reads=x
-  chain c: a -> b
-  """
+const backward = sets.backward(sets.in_micros(sets.heavy_drive))
 
 fn approve_first_two(text: Str) -> Advice? {
   approve(Version(task_file.parse(text), 120), 0, Swap { first: 0, second: 1 })
@@ -16,31 +12,27 @@ fn approve_first_two(text: Str) -> Advice? {
 test "a swap that puts the writer first is approved, and undoing it isn't" {
   advice = approve_first_two(backward) else panic("it shortens the chain")
   expect advice.rerun.latency(0) == :flowing(5, 15)
-  expect advice.rerun.set.tasks.map(task => task.priority) == [2, 1]
+  expect advice.rerun.set.tasks.map(task => task.priority) == [3, 2]
   expect approve(advice.rerun, 0, advice.swap) is none
 }
 
 test "a swap that changes nothing isn't approved" {
-  expect approve_first_two(backward.replace("priority=2", "priority=1")) is none
+  expect approve_first_two(with_settings(backward, "motor priority=2")) is none
 }
 
 test "a swap that makes a job late by one microsecond isn't approved" {
-  expect approve_first_two(backward.replace("reads=x", "reads=x deadline=5us")) is not none
-  expect approve_first_two(backward.replace("reads=x", "reads=x deadline=4us")) is none
+  expect approve_first_two(with_settings(backward, "motor deadline=5us")) is not none
+  expect approve_first_two(with_settings(backward, "motor deadline=4us")) is none
 }
 
 test "a job that was already late doesn't stand in the way" {
-  expect approve_first_two("{backward}\ntask late period=10us run=1us priority=0 deadline=1us")
+  expect approve_first_two("{backward}task late period=10us run=1us priority=0 deadline=1us")
     is not none
 }
 
 test "rescuing many jobs doesn't pay for making a few late" {
-  text = """
-    task a period=10us run=2us priority=1 deadline=4us writes=x
-    task b period=10us run=3us priority=2 deadline=5us reads=x
-    task rare period=60us run=1us priority=9
-    chain c: a -> b
-    """
+  text = with_settings(backward, "pedal deadline=4us; motor deadline=5us")
+    + "task rare period=60us run=1us priority=9"
   base = Version(task_file.parse(text), 120)
   rerun = Version(Swap { first: 0, second: 1 }.apply(base.set), 120)
   expect base.outcome.missed.map(jobs => jobs.count()) == [12, 0, 0]

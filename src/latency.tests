@@ -1,13 +1,10 @@
 import ./plain_rules { Run }
 import ./samples
+import ./sets
 import ./simulation
 import ./task_file
 
-const flowing_set = """
-  task a period=10us run=2us priority=2 writes=x
-  task b period=10us run=3us priority=1 reads=x
-  chain c: a -> b
-  """
+const flowing_set = sets.in_micros(sets.heavy_drive)
 
 fn latency_of(text: Str, end: Micros) -> Latency {
   measure(simulation.run(task_file.parse(text), end).chains[0], end)
@@ -23,14 +20,14 @@ test "a run that's too short to see an output or a reaction doesn't make one up"
 }
 
 test "a chain that's starved from the start is silent, and one that's starved later has stalled" {
-  hog = "\ntask hog period=10us run=10us priority=9"
+  hog = "task hog period=10us run=10us priority=9"
   expect latency_of(flowing_set + hog, 100) == :silent
   expect latency_of(flowing_set + hog + " offset=30us", 100) == :stalled(5, 80)
 }
 
 test "a chain has stalled as soon as its wait can only end in a longer reaction than any before" {
   // The last sample to get through is taken at 20us, and every reaction until then takes 15us.
-  starved = "{flowing_set}\ntask hog period=10us run=10us priority=9 offset=30us"
+  starved = "{flowing_set}task hog period=10us run=10us priority=9 offset=30us"
   expect latency_of(starved, 34) == :flowing(5, 15)
   expect latency_of(starved, 35) == :stalled(5, 15)
 }

@@ -1,5 +1,6 @@
 import ./plain_rules { Run }
 import ./samples
+import ./sets
 import ./task_file
 
 fn plan_for(old_text: Str, new_text: Str) -> Plan {
@@ -10,18 +11,13 @@ fn pairs(plan: Plan) -> List<(Int, Int)> {
   plan.swaps.map(swap => (Int(swap.first), Int(swap.second)))
 }
 
-const in_order = """
-  task a period=10us run=1us priority=2 writes=x
-  task b period=10us run=1us priority=1 reads=x
-  chain c: a -> b
-  """
-
-const backward = in_order.replace("priority=1", "priority=3")
+const in_order = sets.in_micros(sets.drive)
+const backward = sets.backward(in_order)
 
 test "a chain that isn't troubled gets no step, even if one would help" {
   expect pairs(plan_for(in_order, backward)) == [(0, 1)]
   expect pairs(plan_for(backward, backward)) == []
-  expect pairs(plan_for(in_order, "{backward}\nbudget c age=10us reaction=20us")) == []
+  expect pairs(plan_for(in_order, "{backward}budget drive age=10us reaction=20us")) == []
 }
 
 test "a step has to lower the excess, and not just shorten the chain" {
@@ -50,7 +46,8 @@ test "a step can't raise another chain's excess, however much it gains" {
 }
 
 test "a step may make a chain flow, though it's then over its budget" {
-  drowned = "{in_order}\ntask w period=10us run=1us priority=2 writes=x\nbudget c age=1us"
+  drowned =
+    "{in_order}task noise period=10us run=1us priority=2 writes=position\nbudget drive age=1us"
   plan = plan_for(in_order, drowned)
   expect Comparison(plan.rerun.before.set, task_file.parse(drowned), 300).verdict(0) == :silent
   expect plan.rerun.verdict(0) == :over_budget

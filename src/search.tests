@@ -1,6 +1,7 @@
 import ./plain
 import ./plain_rules { Run }
 import ./samples { crowd }
+import ./sets { backward, with_priorities, with_settings }
 import ./task_file
 import ./task_set { TaskSet }
 
@@ -9,77 +10,55 @@ fn swaps_for(old_text: Str, new_text: Str) -> List<Swap?> {
   best_swaps(comparison).map(found => found?.swap)
 }
 
-const in_order = """
-  task a period=10us run=1us priority=3 writes=x
-  task b period=10us run=1us priority=2 reads=x
-  task hog period=10us run=3us priority=1 offset=1us
-  chain c: a -> b
-  """
+const in_order = sets.in_micros(sets.drive) + "task hog period=10us run=3us priority=0 offset=1us"
 
 test "a chain that isn't troubled gets no swap, even if one would help" {
-  backward = in_order.replace("priority=2", "priority=4")
-  expect swaps_for(backward, backward) == [none]
-  expect swaps_for(in_order, backward) == [Swap { first: 0, second: 1 }]
+  expect swaps_for(backward(in_order), backward(in_order)) == [none]
+  expect swaps_for(in_order, backward(in_order)) == [Swap { first: 0, second: 1 }]
 }
 
 test "a swap may move two tasks that aren't on the chain" {
   text = """
-    task a     period=20us run=1us priority=9 deadline=1us writes=x
+    task pedal period=20us run=1us priority=9 deadline=1us writes=position
     task hog   period=20us run=3us priority=5 offset=2us
-    task b     period=20us run=2us priority=3 reads=x
+    task motor period=20us run=2us priority=3 reads=position
     task short period=20us run=1us priority=4 offset=1us deadline=1us
     task idle  period=20us run=1us priority=1 offset=15us
-    chain c: a -> b
+    chain drive: pedal -> motor
     """
   expect swaps_for(in_order, text) == [Swap { first: 1, second: 4 }]
 }
 
-test "a swap that spares the other chains beats one that gains more" {
-  new_text = """
-    task big   period=20us run=5us priority=4
-    task small period=20us run=1us priority=3
-    task a     period=20us run=1us priority=9 deadline=1us writes=x
-    task b     period=20us run=1us priority=2 reads=x
-    chain c: a -> b
-    """
-  expect swaps_for(in_order.replace("10us", "20us"), new_text) == [Swap { first: 0, second: 3 }]
+// The motor waits for two other tasks. It gains most by a swap with the big one.
+const held_up = """
+  task big   period=20us run=5us priority=4 reads=position
+  task small period=20us run=1us priority=3
+  task pedal period=20us run=1us priority=9 deadline=1us writes=position
+  task motor period=20us run=1us priority=2 reads=position
+  chain drive: pedal -> motor
 
-  other = "\nchain other: a -> big"
-  with_other = new_text.replace("priority=4", "priority=4 reads=x") + other
-  old_text = with_other.replace(
-    "small period=20us run=1us priority=3",
-    "small period=20us run=1us priority=1",
-  )
+  """
+
+// That swap slows this other chain.
+const with_other = "{held_up}chain other: pedal -> big\n"
+
+test "a swap that spares the other chains beats one that gains more" {
+  expect swaps_for(in_order.replace("10us", "20us"), held_up) == [Swap { first: 0, second: 3 }]
+
+  old_text = with_settings(with_other, "small priority=1")
   expect swaps_for(old_text, with_other) == [Swap { first: 1, second: 3 }, none]
 }
 
 test "slowing another chain doesn't count against a swap, unless that leaves it troubled" {
-  new_text = """
-    task big   period=20us run=5us priority=4 reads=x
-    task small period=20us run=1us priority=3
-    task a     period=20us run=1us priority=9 deadline=1us writes=x
-    task b     period=20us run=1us priority=2 reads=x
-    chain c: a -> b
-    chain other: a -> big
-    """
-
   // With small first, the other chain was as slow in the old set as the best swap makes it.
-  old_text = new_text.replace("priority=3", "priority=5").replace("priority=2", "priority=6")
-  expect swaps_for(old_text, new_text) == [Swap { first: 0, second: 3 }, none]
+  old_text = with_settings(with_other, "small priority=5; motor priority=6")
+  expect swaps_for(old_text, with_other) == [Swap { first: 0, second: 3 }, none]
 }
 
 test "another chain's budget decides whether slowing it counts against a swap" {
-  new_text = """
-    task big   period=20us run=5us priority=4 reads=x
-    task small period=20us run=1us priority=3
-    task a     period=20us run=1us priority=9 deadline=1us writes=x
-    task b     period=20us run=1us priority=2 reads=x
-    chain c: a -> b
-    chain other: a -> big
-    budget c age=2us
-    """
+  new_text = "{with_other}budget drive age=2us"
 
-  // Only swapping big and b meets c's budget, and that takes the other's age from 6us to 8us.
+  // Only swapping big and motor meets that budget, and it takes the other's age from 6us to 8us.
   (age, first) = each(("8us", 0), ("7us", 1))
   budgeted = "{new_text}\nbudget other age={age} reaction=28us"
   expect swaps_for(new_text, budgeted) == [Swap { first, second: 3 }, none]
@@ -94,13 +73,7 @@ test "only a budget, from either file, puts a swap ahead of one with a shorter r
     task e period=20us run=2us priority=4
     chain c: a -> b
     """
-  new_text = """
-    task a period=10us run=1us priority=2 writes=x
-    task b period=10us run=1us priority=4 reads=x
-    task d period=20us run=2us priority=1
-    task e period=20us run=2us priority=3
-    chain c: a -> b
-    """
+  new_text = with_priorities(old_text, [2, 4, 1, 3])
 
   // Swapping a and b gives 4us and 14us. Swapping b and d gives the old set's 2us and 16us.
   budget = "\nbudget c age=2us"
@@ -111,14 +84,14 @@ test "only a budget, from either file, puts a swap ahead of one with a shorter r
 
 test "of two swaps that do as well, the one with the closer priorities wins" {
   text = """
-    task a    period=20us run=1us priority=9 deadline=1us writes=x
-    task hog  period=20us run=3us priority=5 offset=1us
-    task idle period=20us run=1us priority=IDLE offset=15us
-    task b    period=20us run=1us priority=3 reads=x
-    chain c: a -> b
+    task pedal period=20us run=1us priority=9 deadline=1us writes=position
+    task hog   period=20us run=3us priority=5 offset=1us
+    task idle  period=20us run=1us priority=IDLE offset=15us
+    task motor period=20us run=1us priority=3 reads=position
+    chain drive: pedal -> motor
     """
 
-  // Any swap that puts b above hog does as well as another.
+  // Any swap that puts motor above hog does as well as another.
   expect swaps_for(in_order, text.replace("IDLE", "6")) == [Swap { first: 1, second: 3 }]
   expect swaps_for(in_order, text.replace("IDLE", "2")) == [Swap { first: 1, second: 3 }]
 }

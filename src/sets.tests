@@ -14,6 +14,9 @@ pub const heavy_drive = with_settings(drive, "pedal run=2ms; motor run=3ms")
 // Has the motor run before the pedal, so that it gets each sample a period late.
 pub fn backward(set: Str) -> Text { with_settings(set, "motor priority=3") }
 
+// Makes the times a thousand times as short, for tests that go a microsecond at a time.
+pub fn in_micros(set: Str) -> Text { set.replace("ms", "us") }
+
 // Changes or adds the settings of some tasks, as in "pedal run=2ms offset=1ms; motor priority=3".
 pub fn with_settings(set: Str, changes: Str) -> Text {
   var lines = set.split('\n').map(line => copy line)

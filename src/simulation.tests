@@ -1,27 +1,19 @@
 import ./plain
 import ./samples
+import ./sets { backward, heavy_drive, in_micros }
 import ./task_file
 import ./tracker { Delay }
 
 fn run_text(text: Str, end: Micros) -> Outcome { run(task_file.parse(text), end) }
 
 test "a value that's published as a job starts is read by that job" {
-  text = """
-    task a period=10us run=2us priority=2 writes=x
-    task b period=10us run=3us priority=1 reads=x
-    chain c: a -> b
-    """
-  chain = run_text(text, 100).chains[0]
+  chain = run_text(in_micros(heavy_drive), 100).chains[0]
   expect chain.worst_age == Delay { sampled: 0, output: 5 }
   expect chain.worst_reaction == Delay { sampled: 0, output: 15 }
 }
 
 test "a sample is taken when its job starts, and not when it's released" {
-  text = """
-    task a period=10us run=2us priority=1 writes=x
-    task b period=10us run=3us priority=2 reads=x
-    chain c: a -> b
-    """
+  text = backward(in_micros(heavy_drive))
   expect run_text(text, 100).chains[0].worst_age == Delay { sampled: 3, output: 13 }
 }
 

@@ -1,14 +1,11 @@
 import ./plain
 import ./samples
+import ./sets { backward, heavy_drive, in_micros }
 import ./simulation
 import ./task_file
 
 test "it finds the way from a sample to an output, and makes up none" {
-  set = task_file.parse("""
-    task a period=10us run=2us priority=1 writes=x
-    task b period=10us run=3us priority=2 reads=x
-    chain c: a -> b
-    """)
+  set = task_file.parse(backward(in_micros(heavy_drive)))
   expect retrace(set, [Target { chain: 0, age: Delay { sampled: 3, output: 13 } }])[0]
     == [Visit { read_at: 3, written_at: 5 }, Visit { read_at: 10, written_at: 13 }]
 
