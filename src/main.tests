@@ -781,24 +781,17 @@ test "a swap that meets the budget beats one with a shorter reaction" with scena
 }
 
 test "a plan with no steps adds no rows, and names all that's still troubled" with scenarios {
-  old_text = """
+  base = """
     task pedal period=10ms run=1ms priority=3 writes=position
     task motor period=10ms run=1ms priority=2 reads=position
     task lamp period=10ms run=1ms priority=1 reads=position
     chain drive: pedal -> motor
     chain light: pedal -> lamp
-    chain sense: pedal
-    budget drive age=5ms
-    budget light age=5ms
-    budget sense age=5ms
+
     """
-  new_text = """
-    task pedal period=10ms run=1ms priority=3 writes=position
-    task motor period=10ms run=1.5ms priority=2 reads=position
-    task lamp period=10ms run=1ms priority=1 reads=positon
-    chain drive: pedal -> motor
-    chain light: pedal -> lamp
-    """
+  old_text =
+    base + "chain sense: pedal\nbudget drive age=5ms\nbudget light age=5ms\nbudget sense age=5ms"
+  new_text = with_settings(base, "motor run=1.5ms; lamp reads=positon")
   report = """
     Ran each task set for 70ms.
     old: load 30.0%, no deadline missed
@@ -930,14 +923,7 @@ test "a plan turns a backward chain around in two steps" with scenarios {
     task motor period=10ms run=1ms priority=1 reads=safe
     chain drive: pedal -> filter -> torque -> traction -> motor
     """
-  new_text = """
-    task pedal period=10ms run=1ms priority=1 writes=position
-    task filter period=10ms run=1ms priority=2 reads=position writes=smooth
-    task torque period=10ms run=1ms priority=3 reads=smooth writes=request
-    task traction period=10ms run=1ms priority=4 reads=request writes=safe
-    task motor period=10ms run=1ms priority=5 reads=safe
-    chain drive: pedal -> filter -> torque -> traction -> motor
-    """
+  new_text = with_priorities(old_text, [1, 2, 3, 4, 5])
   report = """
     Ran each task set for 130ms.
     old: load 50.0%, no deadline missed
@@ -1176,17 +1162,7 @@ test "a swap that two chains share is saved once, and changes are in the file's 
     chain warn: radar -> brake -> lamp
 
     """
-  new_text = """
-    task pedal period=10ms run=1ms priority=-1 offset=5ms writes=position
-    task motor period=10ms run=1ms priority=0 offset=5ms reads=position
-    task radar period=10ms run=1ms priority=35 writes=range
-    task brake period=10ms run=1ms priority=40 reads=range writes=force
-    task lamp period=10ms run=1ms priority=20 reads=force
-    chain stop: radar -> brake
-    chain drive: pedal -> motor
-    chain warn: radar -> brake -> lamp
-
-    """
+  new_text = with_priorities(old_text, [-1, 0, 35, 40, 20])
   report = """
     Ran each task set for 100ms.
     old: load 50.0%, no deadline missed
@@ -1272,13 +1248,15 @@ test "if the file can't be saved, the report has no Saved line, and the exit cod
   })
 }
 
-fn in_a_row(a: Int, b: Int, c: Int, deadline: Str) -> Text {
+// Three tasks that pass a value along, with a chain for each half of the way.
+fn in_a_row(a: Int, b: Int, c: Int, deadline: Str = "10ms") -> Text {
   """
     task a period=10ms run=1ms priority={a} deadline={deadline} writes=x
     task b period=10ms run=1ms priority={b} reads=x writes=y
     task c period=10ms run=1ms priority={c} reads=y
     chain bc: b -> c
     chain ab: a -> b
+
     """
 }
 
@@ -1399,26 +1377,9 @@ test "a swap that would stop a chain after an earlier one is left out" with scen
 }
 
 test "saving goes on after a swap is left out" with scenarios {
-  old_text = """
-    task a period=10ms run=1ms priority=2 writes=x
-    task b period=10ms run=1ms priority=1 reads=x writes=y
-    task c period=10ms run=1ms priority=3 reads=y
-    task pedal period=10ms run=1ms priority=21 offset=5ms writes=position
-    task motor period=10ms run=1ms priority=20 offset=5ms reads=position
-    chain bc: b -> c
-    chain ab: a -> b
-    chain drive: pedal -> motor
-    """
-  new_text = """
-    task a period=10ms run=1ms priority=3 writes=x
-    task b period=10ms run=1ms priority=1 reads=x writes=y
-    task c period=10ms run=1ms priority=2 reads=y
-    task pedal period=10ms run=1ms priority=20 offset=5ms writes=position
-    task motor period=10ms run=1ms priority=21 offset=5ms reads=position
-    chain bc: b -> c
-    chain ab: a -> b
-    chain drive: pedal -> motor
-    """
+  later = with_settings(drive, "pedal offset=5ms; motor offset=5ms")
+  old_text = in_a_row(2, 1, 3) + with_priorities(later, [21, 20])
+  new_text = in_a_row(3, 1, 2) + with_priorities(later, [20, 21])
   report = """
     Ran each task set for 80ms.
     old: load 50.0%, no deadline missed
@@ -1574,20 +1535,16 @@ test "two runs may save the same file at once" with scenarios {
   })
 }
 
+const three_tasks = """
+  task pedal period=10ms run=1ms priority=3 writes=position
+  task torque period=10ms run=1ms priority=2 reads=position writes=request
+  task motor period=10ms run=1ms priority=1 reads=request
+
+  """
+
 test "a chain that loses its last task is cut short, and gets no swap" with scenarios {
-  old_text = """
-    task pedal period=10ms run=1ms priority=3 writes=position
-    task torque period=10ms run=1ms priority=2 reads=position writes=request
-    task motor period=10ms run=1ms priority=1 reads=request
-    chain drive: pedal -> torque -> motor
-    budget drive age=5ms
-    """
-  new_text = """
-    task pedal period=10ms run=1ms priority=3 writes=position
-    task torque period=10ms run=1ms priority=1 reads=position writes=request
-    task motor period=10ms run=1ms priority=2 reads=request
-    chain drive: pedal -> torque
-    """
+  old_text = "{three_tasks}chain drive: pedal -> torque -> motor\nbudget drive age=5ms"
+  new_text = "{with_priorities(three_tasks, [3, 1, 2])}chain drive: pedal -> torque"
   report = """
     Ran each task set for 90ms.
     old: load 30.0%, no deadline missed
@@ -1610,18 +1567,8 @@ test "a chain that loses its last task is cut short, and gets no swap" with scen
 }
 
 test "a plan mends a cut chain's figures, but it's still troubled" with scenarios {
-  old_text = """
-    task pedal period=10ms run=1ms priority=3 writes=position
-    task torque period=10ms run=1ms priority=2 reads=position writes=request
-    task motor period=10ms run=1ms priority=1 reads=request
-    chain drive: pedal -> torque -> motor
-    """
-  new_text = """
-    task pedal period=10ms run=1ms priority=3 writes=position
-    task torque period=10ms run=1ms priority=1 reads=position writes=request
-    task motor period=10ms run=1ms priority=2 reads=request
-    chain drive: torque -> motor
-    """
+  old_text = "{three_tasks}chain drive: pedal -> torque -> motor"
+  new_text = "{with_priorities(three_tasks, [3, 1, 2])}chain drive: torque -> motor"
   report = """
     Ran each task set for 90ms.
     old: load 30.0%, no deadline missed
@@ -1654,12 +1601,7 @@ test "a loop is cut short if it no longer comes back to its first task" with sce
     chain loop: a -> b -> a
     chain one: b
     """
-  new_text = """
-    task a period=10ms run=1ms priority=2 reads=y writes=x
-    task b period=10ms run=1ms priority=1 reads=x writes=y
-    chain loop: a -> b
-    chain one: b
-    """
+  new_text = old_text.replace("a -> b -> a", "a -> b")
   report = """
     Ran each task set for 90ms.
     old: load 20.0%, no deadline missed
@@ -1687,17 +1629,9 @@ test "a loop is cut short if it no longer comes back to its first task" with sce
 }
 
 test "a chain may gain tasks at either end" with scenarios {
-  old_text = """
-    task pedal period=10ms run=1ms priority=3 writes=position
-    task torque period=10ms run=1ms priority=2 reads=position writes=request
-    task motor period=10ms run=1ms priority=1 reads=request
-    chain drive: pedal -> torque
-    chain act: torque -> motor
-    """
+  old_text = "{three_tasks}chain drive: pedal -> torque\nchain act: torque -> motor"
   new_text = """
-    task pedal period=10ms run=1ms priority=3 writes=position
-    task torque period=10ms run=1ms priority=2 reads=position writes=request
-    task motor period=10ms run=1ms priority=1 reads=request
+    {three_tasks}
     chain drive: pedal -> torque -> motor
     chain act: pedal -> torque -> motor
     budget drive age=5ms reaction=15ms
