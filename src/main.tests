@@ -10,19 +10,7 @@ import ./samples
 import ./sets { backward, drive, heavy_drive, with_priorities, with_settings }
 import ./task_file
 import ./task_set { TaskSet }
-
-fn with_tool(scene: fn()) { scenarios.run(main, autostart: false, scene) }
-
-fn run_on(old_text: Str, new_text: Str, options: Str = "") -> CommandResult {
-  write_file("old", old_text)
-  write_file("new", new_text)
-  run_command("old new {options}")
-}
-
-fn expect_line(result: CommandResult, exit_code: u8, line: Str) {
-  expect result.stdout.lines().has(line)
-  expect result.exit_code == exit_code
-}
+import ./command/tool { expect_line, refusal, run_on, with_tool }
 
 test "an update that meets every deadline can still slow a chain" with scenarios {
   report = """
@@ -373,10 +361,6 @@ test "the longest times and the farthest priorities give exact answers" with sce
       "Troubled chains: c",
     ]
   })
-}
-
-fn refusal(message: Str) -> CommandResult {
-  CommandResult { exit_code: 2, stderr: "how-old: {message}\n" }
 }
 
 test "bad input is refused with 2" with scenarios {
