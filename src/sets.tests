@@ -11,6 +11,21 @@ pub const drive = """
 // Each task has a run time of its own, so a figure shows whose time it counts.
 pub const heavy_drive = with_settings(drive, "pedal run=2ms; motor run=3ms")
 
+// Two chains that compete for the processor, so a plan for one can slow the other.
+pub const drive_and_stop = """
+  task pedal period=20ms run=1ms priority=1 writes=position
+  task torque period=20ms run=1ms priority=2 reads=position writes=request
+  task motor period=20ms run=3ms priority=4 reads=request
+  task radar period=20ms run=3ms priority=3 writes=range
+  task brake period=10ms run=2ms priority=5 reads=range
+  chain drive: pedal -> torque -> motor
+  chain stop: radar -> brake
+
+  """
+
+pub const with_spare_budget =
+  "{drive_and_stop}budget drive age=7ms\nbudget stop age=20ms reaction=35ms\n"
+
 // Has the motor run before the pedal, so that it gets each sample a period late.
 pub fn backward(set: Str) -> Text { with_settings(set, "motor priority=3") }
 
