@@ -26,6 +26,15 @@ pub const drive_and_stop = """
 pub const with_spare_budget =
   "{drive_and_stop}budget drive age=7ms\nbudget stop age=20ms reaction=35ms\n"
 
+// An update of `drive` that has its priorities the wrong way round, as a person might type it.
+pub const motor_first = [
+  "# The motor now goes first.",
+  "task pedal  period=10ms run=1ms priority=9  writes=position  # was priority=10",
+  "task motor  period=10ms run=1ms reads=position priority=10#was priority=9",
+  "",
+  "chain drive: pedal -> motor",
+].join("\r\n")
+
 // Has the motor run before the pedal, so that it gets each sample a period late.
 pub fn backward(set: Str) -> Text { with_settings(set, "motor priority=3") }
 
