@@ -1,4 +1,4 @@
-// These tests run the real main on a simulated machine.
+// The command line, and reading its two files. The other subjects are in command/.
 import server/scenarios { CommandResult, run_command }
 import ./sets { drive }
 import ./command/tool { refusal, run_on, with_tool }

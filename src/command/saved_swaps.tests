@@ -22,6 +22,15 @@ fn in_a_row(a: Int, b: Int, c: Int, deadline: Str = "10ms") -> Text {
     """
 }
 
+const with_a_bystander = """
+  task a period=10ms run=1ms priority=3 writes=x
+  task b period=10ms run=1ms priority=2 reads=x writes=y
+  task c period=10ms run=1ms priority=1 reads=y
+  task d period=10ms run=1ms priority=4
+  chain ab: a -> b
+  chain bc: b -> c
+  """
+
 test "a plan may be saved over the new file" with scenarios {
   saved = "Saved new: pedal 1 -> 3, motor 4 -> 1, radar 3 -> 4."
   report = spare_budget_report.replace("\nTroubled", "\n{saved}\n\nTroubled")
@@ -115,6 +124,127 @@ test "a job that was late already doesn't keep a swap from being saved" with sce
     result = run_on(drive, late, "--save tuned")
     expect_line(result, 1, "Saved tuned: pedal 9 -> 10, motor 10 -> 9.")
     expect result.stdout.contains("DEADLINES MISSED") and result.stderr == ""
+  })
+}
+
+test "a swap is saved though a stalled chain's age grows, if it waits no longer" with scenarios {
+  old_text = """
+    task motor period=10ms run=2ms priority=1 reads=position
+    task pedal period=10ms run=3ms priority=2 writes=position deadline=20ms
+    task log period=1s run=6ms priority=9 offset=53ms
+    chain act: motor
+    chain drive: pedal -> motor
+
+    """
+  new_text = "{old_text}budget act reaction=12ms\n"
+  report = """
+    Ran each task set for 60ms.
+    That may not cover the whole schedule, so a longer run (--for) could find worse.
+    old: load 50.6%, DEADLINES MISSED: 1 by motor
+    new: load 50.6%, DEADLINES MISSED: 1 by motor
+
+    chain act: STALLED
+      motor
+            best age  worst age  worst reaction  overwritten unread
+      old        2ms        2ms       over 17ms              0 of 5
+      new        2ms        2ms       over 17ms              0 of 5
+      swap       2ms        2ms            12ms              0 of 6
+      old: no sample newer than the one at 43ms had come out when the run ended
+      new: no sample newer than the one at 43ms had come out when the run ended
+      Swap the priorities of motor (1) and pedal (2). The rerun adds no missed deadline.
+
+    chain drive: STALLED
+      pedal -> motor
+            best age  worst age  worst reaction  overwritten unread
+      old        5ms        5ms       over 20ms              0 of 6
+      new        5ms        5ms       over 20ms              0 of 6
+      swap      10ms       10ms            20ms              0 of 5
+      old: no sample newer than the one at 40ms had come out when the run ended
+      new: no sample newer than the one at 40ms had come out when the run ended
+      Swap the priorities of motor (1) and pedal (2). The rerun adds no missed deadline.
+
+    Saved tuned: motor 1 -> 2, pedal 2 -> 1.
+
+    Troubled chains: act, drive
+
+    """
+  with_tool(() => {
+    expect run_on(old_text, new_text, "--for 60ms --save tuned")
+      == CommandResult { exit_code: 1, stdout: report }
+    expect read_file("tuned") == with_priorities(new_text, [2, 1, 9])
+  })
+}
+
+test "a swap may slow a chain that it says it slows, before that chain's own swap" with scenarios {
+  new_text = with_priorities(with_a_bystander, [1, 4, 2, 3])
+  report = """
+    Ran each task set for 70ms.
+    old: load 40.0%, no deadline missed
+    new: load 40.0%, no deadline missed
+
+    chain ab: SLOWER
+      a -> b
+            best age  worst age  worst reaction  overwritten unread
+      old        2ms        2ms            12ms              0 of 7
+      new        8ms        8ms            18ms              0 of 7
+      swap       4ms        4ms            14ms              0 of 7
+      Swap the priorities of a (1) and b (4). The rerun adds no missed deadline.
+      But it slows bc: worst age 3ms -> 10ms, worst reaction 13ms -> 20ms.
+
+    chain bc: SLOWER
+      b -> c
+            best age  worst age  worst reaction  overwritten unread
+      old        2ms        2ms            12ms              0 of 7
+      new        3ms        3ms            13ms              0 of 7
+      swap       2ms        2ms            12ms              0 of 7
+      Swap the priorities of c (2) and d (3). The rerun adds no missed deadline.
+
+    Saved tuned: a 1 -> 4, b 4 -> 1, c 2 -> 3, d 3 -> 2.
+
+    Troubled chains: ab, bc
+
+    """
+  with_tool(() => {
+    expect run_on(with_a_bystander, new_text, "--save tuned")
+      == CommandResult { exit_code: 1, stdout: report }
+    expect read_file("tuned") == with_priorities(new_text, [4, 1, 3, 2])
+  })
+}
+
+test "a swap that would slow a chain after that chain's own swap is left out" with scenarios {
+  new_text = with_priorities(with_a_bystander, [3, 1, 4, 2])
+  report = """
+    Ran each task set for 70ms.
+    old: load 40.0%, no deadline missed
+    new: load 40.0%, no deadline missed
+
+    chain ab: SLOWER
+      a -> b
+            best age  worst age  worst reaction  overwritten unread
+      old        2ms        2ms            12ms              0 of 7
+      new        3ms        3ms            13ms              0 of 7
+      swap       2ms        2ms            12ms              0 of 7
+      Swap the priorities of a (3) and d (2). The rerun adds no missed deadline.
+
+    chain bc: SLOWER
+      b -> c
+            best age  worst age  worst reaction  overwritten unread
+      old        2ms        2ms            12ms              0 of 7
+      new        8ms        8ms            18ms              0 of 7
+      swap       4ms        4ms            14ms              0 of 7
+      Swap the priorities of b (1) and c (4). The rerun adds no missed deadline.
+      But it slows ab: worst age 3ms -> 10ms, worst reaction 13ms -> 20ms.
+
+    Left out the swap of b and c. Try --plan.
+    Saved tuned: a 3 -> 2, d 2 -> 3.
+
+    Troubled chains: ab, bc
+
+    """
+  with_tool(() => {
+    expect run_on(with_a_bystander, new_text, "--save tuned")
+      == CommandResult { exit_code: 1, stdout: report }
+    expect read_file("tuned") == with_priorities(new_text, [2, 1, 4, 3])
   })
 }
 

@@ -36,6 +36,38 @@ test "an update that meets every deadline can still slow a chain" with scenarios
   })
 }
 
+test "among equal priorities, listing the tasks in another order can slow a chain" with scenarios {
+  pedal = "task pedal period=10ms run=1ms priority=1 writes=position\n"
+  motor = "task motor period=10ms run=2ms priority=1 reads=position\n"
+  lamp = "task lamp period=10ms run=1ms priority=1 offset=500us reads=position\n"
+  chains = "chain drive: pedal -> motor\nchain light: pedal -> lamp"
+  report = """
+    Ran each task set for 71ms.
+    old: load 40.0%, no deadline missed
+    new: load 40.0%, no deadline missed
+
+    chain drive: SLOWER
+      pedal -> motor
+           best age  worst age  worst reaction  overwritten unread
+      old       3ms        3ms            13ms              0 of 8
+      new      10ms       10ms            20ms              0 of 7
+      No single priority swap shortens it safely.
+
+    chain light: faster
+      pedal -> lamp
+           best age  worst age  worst reaction  overwritten unread
+      old       4ms        4ms            14ms              0 of 8
+      new       2ms        2ms            12ms              0 of 7
+
+    Troubled chains: drive
+
+    """
+  with_tool(() => {
+    expect run_on(pedal + motor + lamp + chains, lamp + motor + pedal + chains)
+      == CommandResult { exit_code: 1, stdout: report }
+  })
+}
+
 test "a row has both ages, and adds up what was lost in every buffer" with scenarios {
   text = """
     task a period=10ms run=1ms priority=3 writes=x
@@ -137,6 +169,31 @@ test "a chain that stops partway is flagged as stalled" with scenarios {
   })
 }
 
+test "a task that takes over the processor stalls a chain, and makes its jobs late" with scenarios {
+  old_text = with_settings(drive, "motor run=2ms")
+  new_text = "{old_text}task flash period=10ms run=10ms priority=9 offset=30ms"
+  report = """
+    Ran each task set for 100ms.
+    That may not cover the whole schedule, so a longer run (--for) could find worse.
+    old: load 30.0%, no deadline missed
+    new: load 130.0% (OVERLOADED), DEADLINES MISSED: 7 by pedal, 7 by motor
+
+    chain drive: STALLED
+      pedal -> motor
+           best age  worst age  worst reaction  overwritten unread
+      old       3ms        3ms            13ms             0 of 10
+      new       3ms        3ms       over 80ms              0 of 3
+      new: no sample newer than the one at 20ms had come out when the run ended
+
+    Troubled chains: drive
+
+    """
+  with_tool(() => {
+    expect run_on(old_text, new_text, "--for 100ms --no-swaps")
+      == CommandResult { exit_code: 1, stdout: report }
+  })
+}
+
 test "a slower chain is flagged, even if the old set's run ended during a stall" with scenarios {
   // The log holds up the old chain from 990ms. The new one's worst reaction is 20ms.
   logging = "{heavy_drive}task log period=1s run=8ms priority=9 offset=990ms"
@@ -156,6 +213,29 @@ test "a missed deadline or an overload is trouble, though the chains are fine" w
       run_on(heavy_drive, "{heavy_drive}task h period=10ms run=6ms priority=0 deadline=1s")
     expect_line(overloaded, 1, "new: load 110.0% (OVERLOADED), no deadline missed")
     expect late.stdout.ends_with("none\n") and overloaded.stdout.ends_with("none\n")
+  })
+}
+
+test "an update that recovers a chain fails if it misses a deadline by 1us" with scenarios {
+  old_text = with_settings(drive, "motor run=2ms reads=positon")
+  new_text = with_settings(drive, "motor run=2ms deadline=2.999ms")
+  report = """
+    Ran each task set for 70ms.
+    old: load 30.0%, no deadline missed
+    new: load 30.0%, DEADLINES MISSED: 7 by motor
+
+    chain drive: recovered
+      pedal -> motor
+           best age  worst age  worst reaction  overwritten unread
+      old         -          -               -              0 of 0
+      new       3ms        3ms            13ms              0 of 7
+      old: no output, since motor reads no buffer that pedal writes
+
+    Troubled chains: none
+
+    """
+  with_tool(() => {
+    expect run_on(old_text, new_text) == CommandResult { exit_code: 1, stdout: report }
   })
 }
 
