@@ -11,6 +11,7 @@ import ./comparison { Comparison, Version }
 import ./history
 import ./micros { Span }
 import ./plan { Plan }
+import ./recommendations { Recommendations }
 import ./report
 import ./search
 import ./task_file
@@ -107,14 +108,14 @@ fn compare(options: Options) -> Compared {
   }
 }
 
-fn try_swaps(options: Options, comparison: Comparison) -> report.Swaps {
+fn try_swaps(options: Options, comparison: Comparison) -> Recommendations {
   if options.no_swaps { return :not_tried }
   if options.plan { :planned(Plan(comparison)) } else { :single(search.best_swaps(comparison)) }
 }
 
 // Returns the swaps that --save makes, and those that it leaves out.
-fn choose_swaps(base: Version, swaps: report.Swaps) -> (List<Swap>, List<Swap>) {
-  match swaps {
+fn choose_swaps(base: Version, recommended: Recommendations) -> (List<Swap>, List<Swap>) {
+  match recommended {
     :not_tried => ([], [])
     :planned(plan) => (plan.swaps, [])
     :single(found) => {
@@ -160,10 +161,10 @@ fn try_to_save(
   options: Options,
   file: cli.File,
   compared: Compared,
-  swaps: report.Swaps,
+  recommended: Recommendations,
 ) -> report.Saved? {
   base = compared.comparison.after
-  (chosen, left_out) = choose_swaps(base, swaps)
+  (chosen, left_out) = choose_swaps(base, recommended)
   tuned = Tuned(compared.original.text, base.set, chosen)
   save(options, file.path(), tuned.text, compared.original) catch e {
     problem: Text = if e.reason is :changed {
@@ -257,7 +258,7 @@ fn main() -> u8 {
           and identical(from, made.comparison)
           and chosen == plan.swaps)
         or (last Combination.new(base, found) returned combination
-          and (last search.best_swaps returned recommended and identical(found, recommended))
+          and (last search.best_swaps returned best and identical(found, best))
           and identical(base, made.comparison.after)
           and chosen == combination.swaps))
   }
@@ -279,14 +280,14 @@ fn main() -> u8 {
   }
 
   comparison = compared.comparison
-  swaps = try_swaps(options, comparison)
+  recommended = try_swaps(options, comparison)
   saved = if options.save is some(file) {
-    try_to_save(options, file, compared, swaps)
+    try_to_save(options, file, compared, recommended)
   } else {
     none
   }
 
-  io.with_stdout(add => add(report.text(comparison, swaps, options.trace, saved))) catch e {
+  io.with_stdout(add => add(report.text(comparison, recommended, options.trace, saved))) catch e {
     return io.report(3, "how-old: the report is incomplete: {e}")
   }
 

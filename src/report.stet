@@ -6,6 +6,7 @@ import ./history { superseded_at }
 import ./latency { Verdict }
 import ./micros { Micros, format }
 import ./plan { Plan }
+import ./recommendations { Recommendations }
 import ./task_file { Change }
 import ./task_set { TaskSet }
 import ./tracker { Delay }
@@ -20,16 +21,15 @@ data Trail { age: Delay, visits: List<Visit> }
 // Each has an item for each of its version's chains. `plan` is empty unless a plan has steps.
 type Sides { before: List<Side>, after: List<Side>, plan: List<Side> }
 
-// What was found by trying swaps.
-pub type Swaps =
-  | not_tried
-  | single(List<Advice?>)  // There's an item for each chain of the new set.
-  | planned(Plan)
-
 // A copy of the new set's file that has been written.
 pub data Saved { file_name: Text, changes: List<Change>, left_out: List<Swap> }
 
-pub fn text(comparison: Comparison, swaps: Swaps, with_trails: Bool, saved: Saved?) -> Text {
+pub fn text(
+  comparison: Comparison,
+  recommended: Recommendations,
+  with_trails: Bool,
+  saved: Saved?,
+) -> Text {
   // Every chain with no output is flagged by name.
   claim every chain in 0..comparison.after.set.chains.size {
     flags_if_silent(result, comparison, chain)
@@ -41,7 +41,7 @@ pub fn text(comparison: Comparison, swaps: Swaps, with_trails: Bool, saved: Save
     plan: [],
   }
 
-  if swaps is :planned(plan) and not plan.swaps.is_empty() {
+  if recommended is :planned(plan) and not plan.swaps.is_empty() {
     all.plan = every_side("plan", plan.rerun.after, with_trails)
   }
 
@@ -50,7 +50,7 @@ pub fn text(comparison: Comparison, swaps: Swaps, with_trails: Bool, saved: Save
     invariant sections.size == position + 1
     invariant every done in 0..position { flags_if_silent(sections[done + 1], comparison, done) }
 
-    sections.push(chain_section(comparison, position, all, swaps, with_trails))
+    sections.push(chain_section(comparison, position, all, recommended, with_trails))
   }
 
   for chain in comparison.dropped_chains() {
@@ -58,7 +58,7 @@ pub fn text(comparison: Comparison, swaps: Swaps, with_trails: Bool, saved: Save
     sections.push("chain {name}: DROPPED\n{details([all.before[chain]])}")
   }
 
-  if swaps is :planned(plan) { sections.push(plan_section(comparison.after.set, plan)) }
+  if recommended is :planned(plan) { sections.push(plan_section(comparison.after.set, plan)) }
   if saved is some(file) { sections.push(saved_section(comparison.after.set, file)) }
   sections.push("Troubled chains: {troubled_names(comparison)}\n")
 
@@ -141,7 +141,7 @@ fn chain_section(
   comparison: Comparison,
   chain: Size,
   all: Sides,
-  swaps: Swaps,
+  recommended: Recommendations,
   with_trails: Bool,
 ) -> Text {
   claim flags_if_silent(result, comparison, chain)
@@ -153,7 +153,7 @@ fn chain_section(
 
   verdict = comparison.verdict(chain)
   var conclusion = ""
-  if verdict.is_troubled and swaps is :single(found) {
+  if verdict.is_troubled and recommended is :single(found) {
     if found[chain] is some(best) {
       sides += sides_of("swap", best.rerun, [chain], with_trails)
       conclusion = recommendation(comparison.after, best)
