@@ -6,17 +6,17 @@ import file_changes { Snapshot }
 import io
 import system
 import ./advice { Swap }
-import ./combination { Combination }
 import ./comparison { Comparison, Version }
 import ./history
 import ./micros { Span }
 import ./plan { Plan }
 import ./recommendations { Recommendations }
 import ./report
+import ./saved_swaps { SavedSwaps }
+import ./saved_text { SavedText }
 import ./search
 import ./task_file
 import ./task_set { TaskSet }
-import ./tuning { Tuned }
 import ./workload
 
 // The most jobs that either set may release, unless the run's length was chosen with --for.
@@ -119,8 +119,8 @@ fn choose_swaps(base: Version, recommended: Recommendations) -> (List<Swap>, Lis
     :not_tried => ([], [])
     :planned(plan) => (plan.swaps, [])
     :single(found) => {
-      combination = Combination(base, found)
-      (combination.swaps, combination.left_out)
+      singles = SavedSwaps(base, found)
+      (singles.swaps, singles.left_out)
     }
   }
 }
@@ -165,7 +165,7 @@ fn try_to_save(
 ) -> report.Saved? {
   base = compared.comparison.after
   (chosen, left_out) = choose_swaps(base, recommended)
-  tuned = Tuned(compared.original.text, base.set, chosen)
+  tuned = SavedText(compared.original.text, base.set, chosen)
   save(options, file.path(), tuned.text, compared.original) catch e {
     problem: Text = if e.reason is :changed {
       "{file.text()}: it changed during the run"
@@ -243,31 +243,34 @@ fn main() -> u8 {
   claim if result == 2 { save never called }
 
   // What's saved is the tuned copy of the text that was compared.
-  claim before Tuned.new(text, set, _) {
+  claim before SavedText.new(text, set, _) {
     last compare returned made and text == made.original.text and set == made.comparison.after.set
   }
 
-  claim before save(_, _, contents, _) { last Tuned.new returned tuned and contents == tuned.text }
+  claim before save(_, _, contents, _) {
+    last SavedText.new returned tuned and contents == tuned.text
+  }
+
   claim before save(_, _, _, original) { last compare returned made and original == made.original }
 
-  // Its swaps are those of a plan or a combination for that set, so their claims hold of it.
-  claim before Tuned.new(_, _, chosen) {
+  // Its swaps are those of a plan or a SavedSwaps for that set, so their claims hold of it.
+  claim before SavedText.new(_, _, chosen) {
     last compare returned made
       and (chosen.is_empty()
         or (last Plan.new(from) returned plan
           and identical(from, made.comparison)
           and chosen == plan.swaps)
-        or (last Combination.new(base, found) returned combination
+        or (last SavedSwaps.new(base, found) returned singles
           and (last search.best_swaps returned best and identical(found, best))
           and identical(base, made.comparison.after)
-          and chosen == combination.swaps))
+          and chosen == singles.swaps))
   }
 
   // The report is told of a save exactly if one succeeded, and is given that copy's changes.
   claim before report.text(_, _, _, saved) {
     (saved is not none) == (save returned _)
       and if saved is some(file) {
-        last Tuned.new returned tuned and file.changes == tuned.changes
+        last SavedText.new returned tuned and file.changes == tuned.changes
       }
   }
 

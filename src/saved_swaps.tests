@@ -6,9 +6,9 @@ import ./search
 fn expect_plain_choice(seed: u64, update: u64) {
   (old_set, new_set) = samples.budgeted_update(samples.contested_set(seed), update)
   comparison = Comparison(old_set, new_set, 100)
-  combination = Combination(comparison.after, search.best_swaps(comparison))
-  left_out = combination.left_out.map(swap => (Int(swap.first), Int(swap.second)))
-  expect (combination.rerun.set, left_out)
+  chosen = SavedSwaps(comparison.after, search.best_swaps(comparison))
+  left_out = chosen.left_out.map(swap => (Int(swap.first), Int(swap.second)))
+  expect (chosen.rerun.set, left_out)
     == plain_rules.with_saved_swaps(Run(old_set, 100), Run(new_set, 100))
 }
 

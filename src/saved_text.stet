@@ -5,14 +5,14 @@ import ./task_file { Change }
 import ./task_set { TaskSet }
 
 // Only this module can put a copy together with what's said about it.
-pub type Tuned {
+pub type SavedText {
   pub readonly text: Text,
   pub readonly set: TaskSet,           // What the copy is read as.
   pub readonly changes: List<Change>,  // How it differs from the original.
 }
 
 // `set` is what `text` was read as.
-pub fn Tuned.new(text: Str, set: TaskSet, swaps: [Swap]) -> Tuned {
+pub fn SavedText.new(text: Str, set: TaskSet, swaps: [Swap]) -> SavedText {
   // The copy reads as the set with just these swaps made in order.
   claim task_file.parse(result.text) returns read_as and read_as == result.set
   claim plan.is_swapped(set, swaps, result.set)
@@ -30,12 +30,12 @@ pub fn Tuned.new(text: Str, set: TaskSet, swaps: [Swap]) -> Tuned {
   }
 
   changes = changes_between(set, swapped)
-  tuned = task_file.with_changes(text, changes)
+  edited = task_file.with_changes(text, changes)
 
   // The copy may replace the only original, so it's read back first.
-  read_back = task_file.parse(tuned) catch _ { panic("the copy is a task file") }
+  read_back = task_file.parse(edited) catch _ { panic("the copy is a task file") }
   if read_back != swapped { panic("the copy has just the swaps made") }
-  Tuned { text: tuned, set: swapped, changes }
+  SavedText { text: edited, set: swapped, changes }
 }
 
 // Each task whose priority differs is listed once, in the set's order, and no other is.

@@ -6,14 +6,14 @@ import ./comparison { Version }
 import ./latency { Latency }
 import ./plan
 
-pub type Combination {
+pub type SavedSwaps {
   pub readonly swaps: List<Swap>,
   pub readonly left_out: List<Swap>,
   pub readonly rerun: Version,  // The set with all of `swaps` made.
 }
 
 // `found` has an item for each chain of `base`.
-pub fn Combination.new(base: Version, found: [Advice?]) -> Combination {
+pub fn SavedSwaps.new(base: Version, found: [Advice?]) -> SavedSwaps {
   // The rerun is of the set with just these swaps made in order, and is as long as its own run.
   claim plan.is_swapped(base.set, result.swaps, result.rerun.set)
   claim result.rerun.outcome.end == base.outcome.end
@@ -70,7 +70,7 @@ pub fn Combination.new(base: Version, found: [Advice?]) -> Combination {
     }
   }
 
-  Combination { swaps, left_out, rerun: so_far }
+  SavedSwaps { swaps, left_out, rerun: so_far }
 }
 
 // The chains that any of these swaps is recommended for.
