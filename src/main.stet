@@ -2,18 +2,15 @@
 //
 // Runs two versions of a task set, and shows how data age and reaction time changed.
 import cli
-import file_changes { Snapshot }
 import io
 import system
-import ./advice { Swap }
-import ./comparison { Comparison, Version }
+import ./comparison { Comparison }
 import ./history
 import ./micros { Span }
 import ./plan { Plan }
 import ./recommendations { Recommendations }
 import ./report
-import ./saved_swaps { SavedSwaps }
-import ./saved_text { SavedText }
+import ./saving { Destination }
 import ./search
 import ./task_file
 import ./task_set { TaskSet }
@@ -83,29 +80,19 @@ fn run_length(options: Options, old_set: TaskSet, new_set: TaskSet) -> Span {
   end
 }
 
-// The new task file as the run found it. It's kept for --save, since the file may be edited,
-// replaced or removed by then.
-data Original { text: Text, is_saved_over: Bool }
-
-data Compared { comparison: Comparison, original: Original }
-
-fn compare(options: Options) -> Compared {
+// Returns the comparison with the new file's text, since the file may have changed by the save.
+fn compare(options: Options) -> (Comparison, Text) {
   // Unless a length was chosen, neither set's run is cut short.
   claim if succeeds and options.length is none {
-    Comparison { before, after } = result.comparison
+    Comparison { before, after } = result.0
     workload.covers_three_cycles(before.set, before.outcome.end)
       and workload.covers_three_cycles(after.set, after.outcome.end)
   }
 
-  // If this can't be told, `save` asks again, and it's the save that fails.
-  is_saved_over = saves_over_new_file(options) catch _ { false }
   (old_set, _) = load(options.old_file)
   (new_set, text) = load(options.new_file)
   end = run_length(options, old_set, new_set)
-  Compared {
-    comparison: Comparison(old_set, new_set, end),
-    original: Original { text, is_saved_over },
-  }
+  (Comparison(old_set, new_set, end), text)
 }
 
 fn try_swaps(options: Options, comparison: Comparison) -> Recommendations {
@@ -113,84 +100,17 @@ fn try_swaps(options: Options, comparison: Comparison) -> Recommendations {
   if options.plan { :planned(Plan(comparison)) } else { :single(search.best_swaps(comparison)) }
 }
 
-// Returns the swaps that --save makes, and those that it leaves out.
-fn choose_swaps(base: Version, recommended: Recommendations) -> (List<Swap>, List<Swap>) {
-  match recommended {
-    :not_tried => ([], [])
-    :planned(plan) => (plan.swaps, [])
-    :single(found) => {
-      singles = SavedSwaps(base, found)
-      (singles.swaps, singles.left_out)
-    }
-  }
-}
-
-fn saves_over_new_file(options: Options) -> Bool {
-  options.save is some(file) and io.is_same_file(file.path(), options.new_file.path())
-}
-
-fn save(options: Options, path: Path, contents: [u8], original: Original) {
-  // There's at most one write, which is of the whole file, and this succeeds exactly if that did.
-  claim io.save.calls.size + Snapshot.replace_if_unchanged.calls.size <= 1
-  claim succeeds == (io.save returned _ or Snapshot.replace_if_unchanged returned _)
-
-  // The new task file is replaced only if it still holds what was read.
-  claim before io.save(to, written, _) {
-    to == path
-      and written == contents
-      and not original.is_saved_over
-      and last saves_over_new_file returned false
-  }
-
-  claim before Snapshot.replace_if_unchanged(snapshot, to, written, _) {
-    to == path
-      and written == contents
-      and snapshot.bytes is some(held)
-      and held == original.text.bytes
-  }
-
-  if original.is_saved_over or saves_over_new_file(options) {
-    Snapshot { bytes: copy original.text.bytes }.replace_if_unchanged(path, contents)
-  } else {
-    io.save(path, contents)
-  }
-}
-
-// Returns none if the file wasn't written, after saying why.
-fn try_to_save(
-  options: Options,
-  file: cli.File,
-  compared: Compared,
-  recommended: Recommendations,
-) -> report.Saved? {
-  base = compared.comparison.after
-  (chosen, left_out) = choose_swaps(base, recommended)
-  tuned = SavedText(compared.original.text, base.set, chosen)
-  save(options, file.path(), tuned.text, compared.original) catch e {
-    problem: Text = if e.reason is :changed {
-      "{file.text()}: it changed during the run"
-    } else {
-      "{e.unquoted()}"
-    }
-
-    Log.line("how-old: couldn't save {system.unquoted_line(problem)}")
-    return none
-  }
-
-  report.Saved { file_name: file.text(), changes: tuned.changes, left_out }
-}
-
 fn main() -> u8 {
   // Unless the report or the saved file was lost, the exit code says whether there's trouble.
   claim every compare(_) returned made {
-    comparison = made.comparison
-    is_lost = io.with_stdout failed _ or save failed _
+    (comparison, _) = made
+    is_lost = io.with_stdout failed _ or saving.write failed _
     result == if is_lost { 3 } else if comparison.has_trouble() { 1 } else { 0 }
   }
 
   // A chain with no output never lets an update pass.
   claim every compare(_) returned made {
-    comparison = made.comparison
+    (comparison, _) = made
     every chain in 0..comparison.after.set.chains.size {
       if comparison.after.outputs(chain).is_empty() { result != 0 }
     }
@@ -198,7 +118,7 @@ fn main() -> u8 {
 
   // An update never passes if it lacks a chain that the old set had.
   claim every compare(_) returned made {
-    comparison = made.comparison
+    (comparison, _) = made
     every earlier in comparison.before.set.chains {
       result != 0 or any chain in comparison.after.set.chains { chain.name == earlier.name }
     }
@@ -206,14 +126,14 @@ fn main() -> u8 {
 
   // An update never passes with a chain cut short.
   claim every compare(_) returned made {
-    comparison = made.comparison
+    (comparison, _) = made
     result != 0
       or every chain in 0..comparison.after.set.chains.size { comparison.keeps_ends(chain) }
   }
 
   // An update never passes with a chain over a budget that either file gives it.
   claim every compare(_) returned made {
-    comparison = made.comparison
+    (comparison, _) = made
     result != 0 or every chain in 0..comparison.after.set.chains.size {
       outputs = comparison.after.outputs(chain)
       every times in outputs {
@@ -225,67 +145,57 @@ fn main() -> u8 {
 
   // What's printed is the report on that same comparison.
   claim before report.text(shown, _, _, _) {
-    last compare returned made and identical(made.comparison, shown)
+    last compare returned made and identical(made.0, shown)
   }
 
   claim not compare returned _
     or io.with_stdout failed _
     or any report.text returned text { io.printed() == text }
 
-  // The only write is one whole save, to the file that --save names. Bad input never gets there.
-  claim never uses files except [files.read, io.save, Snapshot.replace_if_unchanged]
-  claim never uses files except [files.read, save]
-  claim save.calls.size <= 1
-  claim before save(_, path, _, _) {
-    any cli.read<Options> returned given { given.save is some(file) and path == file.path() }
+  // Files change only by one save, to the file that --save names. Bad input never gets there.
+  claim never uses files except [files.read, saving.save]
+  claim saving.save.calls.size <= 1
+  claim if result == 2 { saving.save never called }
+  claim before saving.save(destination, _, _, _) {
+    any cli.read<Options> returned given {
+      given.save == destination.file and given.new_file == destination.new_file
+    }
   }
 
-  claim if result == 2 { save never called }
-
-  // What's saved is the tuned copy of the text that was compared.
-  claim before SavedText.new(text, set, _) {
-    last compare returned made and text == made.original.text and set == made.comparison.after.set
-  }
-
-  claim before save(_, _, contents, _) {
-    last SavedText.new returned tuned and contents == tuned.text
-  }
-
-  claim before save(_, _, _, original) { last compare returned made and original == made.original }
-
-  // Its swaps are those of a plan or a SavedSwaps for that set, so their claims hold of it.
-  claim before SavedText.new(_, _, chosen) {
+  // What's saved comes from the text and the set that were compared, and the swaps found for them.
+  claim before saving.save(_, original, base, recommended) {
     last compare returned made
-      and (chosen.is_empty()
-        or (last Plan.new(from) returned plan
-          and identical(from, made.comparison)
-          and chosen == plan.swaps)
-        or (last SavedSwaps.new(base, found) returned singles
-          and (last search.best_swaps returned best and identical(found, best))
-          and identical(base, made.comparison.after)
-          and chosen == singles.swaps))
+      and original == made.1
+      and identical(base, made.0.after)
+      and match recommended {
+        :not_tried => true
+        :planned(plan) =>
+          last Plan.new(from) returned found and identical(from, made.0) and identical(plan, found)
+        :single(best) => last search.best_swaps returned found and identical(best, found)
+      }
   }
 
-  // The report is told of a save exactly if one succeeded, and is given that copy's changes.
+  // The report is told just what came of the save, if there was one.
   claim before report.text(_, _, _, saved) {
-    (saved is not none) == (save returned _)
-      and if saved is some(file) {
-        last SavedText.new returned tuned and file.changes == tuned.changes
-      }
+    if saving.save called {
+      last saving.save returned made and saved == made
+    } else {
+      saved is none
+    }
   }
 
   // Apart from --help, nothing passes without being compared.
   claim if result == 0 { compare returned _ or cli.read<Options> failed _ }
 
   options = cli.read<Options>("how-old") catch e { return cli.report(e) }
-  compared = compare(options) catch e {
+  destination = options.save.map(file => Destination(file, options.new_file))
+  (comparison, new_text) = compare(options) catch e {
     return io.report(2, "how-old: {system.unquoted_line(e.message)}")
   }
 
-  comparison = compared.comparison
   recommended = try_swaps(options, comparison)
-  saved = if options.save is some(file) {
-    try_to_save(options, file, compared, recommended)
+  saved = if destination is some(to) {
+    saving.save(to, new_text, comparison.after, recommended)
   } else {
     none
   }
@@ -294,6 +204,6 @@ fn main() -> u8 {
     return io.report(3, "how-old: the report is incomplete: {e}")
   }
 
-  if options.save is not none and saved is none { return 3 }
+  if destination is not none and saved is none { return 3 }
   if comparison.has_trouble() { 1 } else { 0 }
 }

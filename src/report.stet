@@ -7,7 +7,7 @@ import ./latency { Verdict }
 import ./micros { Micros, format }
 import ./plan { Plan }
 import ./recommendations { Recommendations }
-import ./task_file { Change }
+import ./saving { Saved }
 import ./task_set { TaskSet }
 import ./tracker { Delay }
 import ./trail { Target, Visit }
@@ -20,9 +20,6 @@ data Trail { age: Delay, visits: List<Visit> }
 
 // Each has an item for each of its version's chains. `plan` is empty unless a plan has steps.
 type Sides { before: List<Side>, after: List<Side>, plan: List<Side> }
-
-// A copy of the new set's file that has been written.
-pub data Saved { file_name: Text, changes: List<Change>, left_out: List<Swap> }
 
 pub fn text(
   comparison: Comparison,
