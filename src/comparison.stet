@@ -155,7 +155,7 @@ pub fn Comparison.verdict(self, chain: Size) -> Verdict {
     == (@after.latency(chain) is :flowing(age, reaction)
       and not @both_files_allow(chain, age, reaction))
 
-  // If the old chain had any output, a flowing one that isn't over a budget is troubled exactly
+  // If the old chain had any output, a flowing one that isn't over a budget is too slow exactly
   // when a measure that neither file caps is longer than all of the old run's.
   claim if @old_position(chain) is some(earlier)
       and @after.latency(chain) is :flowing(age, reaction) {
@@ -167,32 +167,33 @@ pub fn Comparison.verdict(self, chain: Size) -> Verdict {
       history.waited(outputs, times.0, @before.outcome.end) < reaction
     }
 
-    result.is_troubled
+    result.is_too_slow
       == (result is :over_budget or (not outputs.is_empty() and (is_older or is_later)))
   }
 
   latency.judge(@old_latency(chain), @after.latency(chain), @budget(chain))
 }
 
-// The chains that swaps are sought for. No swap can mend one that's only cut short.
-pub fn Comparison.chains_to_shorten(self) -> List<Size> {
+// Swaps are sought for just these, since none can mend a chain that's cut short or dropped.
+pub fn Comparison.too_slow_chains(self) -> List<Size> {
   claim every chain in result { chain < @after.set.chains.size }
   claim every chain in 0..@after.set.chains.size {
-    result.has(chain) == @verdict(chain).is_troubled
+    result.has(chain) == @verdict(chain).is_too_slow
   }
 
   var chains = List<Size>()
   for chain in 0..@after.set.chains.size {
-    if @verdict(chain).is_troubled { chains.push(chain) }
+    if @verdict(chain).is_too_slow { chains.push(chain) }
   }
 
   chains
 }
 
+// A chain of the new set is troubled if it's too slow or cut short.
 pub fn Comparison.troubled_chains(self) -> List<Size> {
   claim every chain in result { chain < @after.set.chains.size }
   claim every chain in 0..@after.set.chains.size {
-    result.has(chain) == (@verdict(chain).is_troubled or not @keeps_ends(chain))
+    result.has(chain) == (@verdict(chain).is_too_slow or not @keeps_ends(chain))
   }
 
   claim every chain in 0..@after.set.chains.size {
@@ -201,7 +202,7 @@ pub fn Comparison.troubled_chains(self) -> List<Size> {
 
   var troubled = List<Size>()
   for chain in 0..@after.set.chains.size {
-    if @verdict(chain).is_troubled or @is_cut_short(chain) { troubled.push(chain) }
+    if @verdict(chain).is_too_slow or @is_cut_short(chain) { troubled.push(chain) }
   }
 
   troubled
@@ -229,7 +230,7 @@ pub fn Comparison.dropped_chains(self) -> List<Size> {
 // Returns true if a chain is troubled, or the new set can't meet its deadlines.
 pub fn Comparison.has_trouble(self) -> Bool {
   claim result
-    == ((any chain in 0..@after.set.chains.size { @verdict(chain).is_troubled })
+    == ((any chain in 0..@after.set.chains.size { @verdict(chain).is_too_slow })
       or (any chain in 0..@after.set.chains.size { not @keeps_ends(chain) })
       or (any earlier in 0..@before.set.chains.size { @is_dropped(earlier) })
       or @after.misses_a_deadline()
@@ -238,7 +239,7 @@ pub fn Comparison.has_trouble(self) -> Bool {
 
   troubled = @troubled_chains()
   dropped = @dropped_chains()
-  prove if troubled.first() is some(chain) { @verdict(chain).is_troubled or not @keeps_ends(chain) }
+  prove if troubled.first() is some(chain) { @verdict(chain).is_too_slow or not @keeps_ends(chain) }
   prove if dropped.first() is some(earlier) { @is_dropped(earlier) }
   not troubled.is_empty()
     or not dropped.is_empty()

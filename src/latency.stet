@@ -83,7 +83,9 @@ pub spec fn is_within(figures: Latency, limits: Limits) -> Bool {
   figures is :flowing(age, reaction) and limits.allows(age, reaction)
 }
 
-pub table Verdict      | is_troubled: Bool {
+// A chain is too slow if its figures fail the update, and it's those chains that swaps are sought
+// for. That's one of the ways to be troubled, and comparison.stet has the others.
+pub table Verdict      | is_too_slow: Bool {
   silent               | true
   stalled              | true
   over_budget          | true
@@ -99,7 +101,7 @@ pub table Verdict      | is_troubled: Bool {
 pub fn judge(before: Latency?, after: Latency, budget: Limits) -> Verdict {
   // Whatever it was like before, a chain that never produces output is flagged.
   claim (result is :silent) == (after is :silent)
-  claim if after is :silent | :stalled(_, _) { result.is_troubled }
+  claim if after is :silent | :stalled(_, _) { result.is_too_slow }
 
   // Whatever it was like before, a chain that's over its budget is flagged.
   claim (result is :over_budget)
@@ -108,14 +110,14 @@ pub fn judge(before: Latency?, after: Latency, budget: Limits) -> Verdict {
   // No slowdown goes unflagged, unless that very measure has a budget.
   claim if before is some(:flowing(old_age, old_reaction) | :stalled(old_age, old_reaction))
       and after is :flowing(age, reaction) {
-    result.is_troubled
+    result.is_too_slow
       == (not budget.allows(age, reaction)
         or (budget.age is none and age > old_age)
         or (budget.reaction is none and reaction > old_reaction))
   }
 
-  // So a plan that keeps a chain within its limits keeps it out of trouble.
-  claim result.is_troubled == not is_within(after, limits_for(before, budget))
+  // So a plan that keeps a chain within its limits keeps it from being too slow.
+  claim result.is_too_slow == not is_within(after, limits_for(before, budget))
 
   change = judge_change(before, after)
   :flowing(age, reaction) = after else return change

@@ -24,11 +24,10 @@ pub fn findings(old_run: Run, new_run: Run) -> List<Text> {
     }
 
     lines.push(row("new", new_run, position))
-    if plain_rules.is_troubled(old_run, new_run, position) {
-      troubled.push(chain.name)
+    if plain_rules.is_troubled(old_run, new_run, position) { troubled.push(chain.name) }
+    if plain_rules.is_too_slow(old_run, new_run, position) {
       lines += swap_lines(old_run, new_run, position)
     } else {
-      if plain_rules.is_cut_short(old_run, new_run, position) { troubled.push(chain.name) }
       lines += budget_lines(old_run, new_run, position)
     }
   }
@@ -148,7 +147,7 @@ fn title(old_run: Run, new_run: Run, chain: Size) -> Str {
   if after is :silent { return "NO OUTPUT" }
   if after is :stalled(_, _) { return "STALLED" }
   if plain_rules.is_over_budget(old_run, new_run, chain) { return "OVER BUDGET" }
-  if plain_rules.is_troubled(old_run, new_run, chain) { return "SLOWER" }
+  if plain_rules.is_too_slow(old_run, new_run, chain) { return "SLOWER" }
   if plain_rules.is_cut_short(old_run, new_run, chain) { return "CUT SHORT" }
   if plain_rules.measures(old_run, new_run, chain).any(measure => measure.has_grown()) {
     return "slower, within budget"
@@ -197,7 +196,7 @@ fn budget_lines(old_run: Run, new_run: Run, chain: Size) -> List<Text> {
   if parts.is_empty() { [] } else { ["Budget: {parts.join(", ")}."] }
 }
 
-// Returns what follows a troubled chain's `new` row.
+// Returns what follows the `new` row of a chain that's too slow.
 fn swap_lines(old_run: Run, new_run: Run, chain: Size) -> List<Text> {
   budget = budget_lines(old_run, new_run, chain)
   (first, second) = plain_rules.best_swap(old_run, new_run, chain)
@@ -236,7 +235,6 @@ pub fn deadlines(run: Run) -> Text {
 pub fn exit_code(old_run: Run, new_run: Run) -> u8 {
   for chain in 0..new_run.set.chains.size {
     if plain_rules.is_troubled(old_run, new_run, chain) { return 1 }
-    if plain_rules.is_cut_short(old_run, new_run, chain) { return 1 }
   }
 
   names = new_run.set.chains.map(chain => chain.name)

@@ -91,11 +91,15 @@ pub fn is_cut_short(old_run: Run, new_run: Run, chain: Size) -> Bool {
 }
 
 // This goes by the figures alone, as swaps and plans do.
-pub fn is_troubled(old_run: Run, new_run: Run, chain: Size) -> Bool {
+pub fn is_too_slow(old_run: Run, new_run: Run, chain: Size) -> Bool {
   new_run.latencies[chain] is not :flowing(_, _)
     or is_over_budget(old_run, new_run, chain)
     or measures(old_run, new_run, chain)
       .any(measure => measure.has_grown() and measure.budget is none)
+}
+
+pub fn is_troubled(old_run: Run, new_run: Run, chain: Size) -> Bool {
+  is_too_slow(old_run, new_run, chain) or is_cut_short(old_run, new_run, chain)
 }
 
 pub fn Run.with_swap(self, first: Size, second: Size) -> Run {
@@ -130,9 +134,9 @@ pub fn stops_a_chain(base: Run, rerun: Run) -> Bool {
   false
 }
 
-// Returns the two tasks of the best swap for a troubled chain, by rerunning every pair in full.
+// Returns the two tasks of the best swap for a chain that's too slow. It reruns every pair in full.
 pub fn best_swap(old_run: Run, new_run: Run, chain: Size) -> (Int, Int)? {
-  if not is_troubled(old_run, new_run, chain) { return none }
+  if not is_too_slow(old_run, new_run, chain) { return none }
   tasks = new_run.set.tasks
   var ranked = List<((Int, Bool, Int, Int, Int), (Int, Int))>()
   for second in 0..tasks.size {
@@ -142,7 +146,7 @@ pub fn best_swap(old_run: Run, new_run: Run, chain: Size) -> (Int, Int)? {
       :flowing(age, reaction) = rerun.latencies[chain] else panic("a shortened chain flows")
       var harmed = 0
       for other, latency in rerun.latencies {
-        if is_slower(new_run.latencies[other], latency) and is_troubled(old_run, rerun, other) {
+        if is_slower(new_run.latencies[other], latency) and is_too_slow(old_run, rerun, other) {
           harmed += 1
         }
       }
@@ -177,7 +181,7 @@ fn next_step(old_run: Run, so_far: Run) -> (Int, Int)? {
     for first in 0..second {
       rerun = so_far.with_swap(first, second)
       is_approved = chains.any(
-        chain => is_troubled(old_run, so_far, chain) and may_recommend(so_far, rerun, chain)
+        chain => is_too_slow(old_run, so_far, chain) and may_recommend(so_far, rerun, chain)
       )
       before = chains.map(chain => excess(old_run, so_far, chain))
       after = chains.map(chain => excess(old_run, rerun, chain))

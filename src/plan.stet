@@ -12,7 +12,7 @@ pub type Plan {
   pub readonly rerun: Comparison,  // The old set, against the new one with all the swaps made.
 }
 
-// How far a set is from having no troubled chain. Each step lowers it, so a plan comes to an end.
+// How far a set is from having no chain that's too slow. Each step lowers it, so a plan has to end.
 data Shortfall { chains_not_flowing: Size, total_excess: i128 }
 
 Shortfall is Ordered
@@ -23,7 +23,7 @@ data Step {
   distance: i128,
   first: Size,
   second: Size,
-  chain: Size,  // A troubled chain that the swap shortens.
+  chain: Size,  // A chain that's too slow, and that the swap shortens.
 }
 
 Step is Ordered
@@ -34,10 +34,10 @@ pub fn Plan.new(comparison: Comparison) -> Plan {
   claim result.rerun.after.outcome.end == comparison.after.outcome.end
   claim is_swapped(comparison.after.set, result.swaps, result.rerun.after.set)
 
-  // No job is newly late, and no chain is newly troubled.
+  // No job is newly late, and no chain is newly too slow or cut short.
   claim advice.keeps_deadlines(comparison.after, result.rerun.after)
   claim every chain in 0..comparison.after.set.chains.size {
-    if result.rerun.verdict(chain).is_troubled { comparison.verdict(chain).is_troubled }
+    if result.rerun.verdict(chain).is_too_slow { comparison.verdict(chain).is_too_slow }
   }
 
   claim every chain in 0..comparison.after.set.chains.size {
@@ -114,22 +114,22 @@ spec fn keeps_within(base: Version, rerun: Version, limits: [Limits]) -> Bool {
 }
 
 fn best_step(so_far: Comparison, limits: [Limits]) -> Step? {
-  spec wanted = so_far.chains_to_shorten()
+  spec wanted = so_far.too_slow_chains()
   spec count = so_far.after.set.tasks.size
 
-  // If any chain's figures are troubled, no pair of tasks is left out.
+  // If any chain is too slow, no pair of tasks is left out.
   claim wanted.is_empty() or every first in 0..count {
     every second in first + 1..count {
       is_as_good(result, try_step(so_far.after, limits, wanted, Swap { first, second }))
     }
   }
 
-  troubled = so_far.chains_to_shorten()
-  if troubled.is_empty() { return none }
+  too_slow = so_far.too_slow_chains()
+  if too_slow.is_empty() { return none }
 
   base = so_far.after
   parts =
-    parallel.filled_by(base.set.tasks.size, first => best_step_from(base, limits, troubled, first))
+    parallel.filled_by(base.set.tasks.size, first => best_step_from(base, limits, too_slow, first))
   var best: Step? = none
   for at, part in parts {
     invariant every done in 0..at { is_as_good(best, parts[done]) }
@@ -141,14 +141,14 @@ fn best_step(so_far: Comparison, limits: [Limits]) -> Step? {
 }
 
 // Tries one task with each that's listed after it.
-fn best_step_from(base: Version, limits: [Limits], troubled: [Size], first: Size) -> Step? {
+fn best_step_from(base: Version, limits: [Limits], too_slow: [Size], first: Size) -> Step? {
   claim every second in first + 1..base.set.tasks.size {
-    is_as_good(result, try_step(base, limits, troubled, Swap { first, second }))
+    is_as_good(result, try_step(base, limits, too_slow, Swap { first, second }))
   }
 
   var best: Step? = none
   for second in first + 1..base.set.tasks.size {
-    best = better(best, try_step(base, limits, troubled, Swap { first, second }))
+    best = better(best, try_step(base, limits, too_slow, Swap { first, second }))
   }
 
   best
@@ -165,9 +165,9 @@ fn better(one: Step?, other: Step?) -> Step? {
 }
 
 // It's none unless the swap qualifies.
-fn try_step(base: Version, limits: [Limits], troubled: [Size], swap: Swap) -> Step? {
+fn try_step(base: Version, limits: [Limits], too_slow: [Size], swap: Swap) -> Step? {
   rerun = try search.harmless_rerun(base, swap)
-  chain = try troubled.first_where(at => latency.is_shortened(base.latency(at), rerun.latency(at)))
+  chain = try too_slow.first_where(at => latency.is_shortened(base.latency(at), rerun.latency(at)))
   if raises_an_excess(base, rerun, limits) { return none }
 
   // No chain has stopped, so this is lower just if one has begun to flow or the excess has fallen.

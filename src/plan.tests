@@ -14,7 +14,7 @@ fn pairs(plan: Plan) -> List<(Int, Int)> {
 const in_order = sets.in_micros(sets.drive)
 const backward = sets.backward(in_order)
 
-test "a chain that isn't troubled gets no step, even if one would help" {
+test "a chain that isn't too slow gets no step, even if one would help" {
   expect pairs(plan_for(in_order, backward)) == [(0, 1)]
   expect pairs(plan_for(backward, backward)) == []
   expect pairs(plan_for(in_order, "{backward}budget drive age=10us reaction=20us")) == []
@@ -53,7 +53,7 @@ test "a step may make a chain flow, though it's then over its budget" {
   expect plan.rerun.verdict(0) == :over_budget
 }
 
-test "a step has to shorten a chain that's troubled, and not just any chain" {
+test "a step has to shorten a chain that's too slow, and not just any chain" {
   text = """
     task a period=20us run=2us priority=2
     task b period=10us run=2us priority=3 reads=x

@@ -150,7 +150,7 @@ fn chain_section(
 
   verdict = comparison.verdict(chain)
   var conclusion = ""
-  if verdict.is_troubled and recommended is :single(found) {
+  if verdict.is_too_slow and recommended is :single(found) {
     if found[chain] is some(best) {
       sides += sides_of("swap", best.rerun, [chain], with_trails)
       conclusion = recommendation(comparison.after, best)

@@ -1,4 +1,4 @@
-// Tries every swap of two priorities, on all cores, and picks the best one for each troubled chain.
+// Tries every swap of two priorities, and picks the best one for each chain that's too slow.
 import parallel
 import ./advice { Advice, Swap }
 import ./comparison { Comparison, Version }
@@ -6,7 +6,7 @@ import ./latency
 
 // Candidates are compared field by field, and the least is best.
 data Candidate {
-  chains_harmed: Size,  // Other chains that get slower, and are troubled afterward.
+  chains_harmed: Size,  // Other chains that get slower, and are too slow afterward.
   is_over_budget: Bool,
   reaction: Int,
   age: Int,
@@ -21,7 +21,7 @@ fn Candidate.swap(self) -> Swap { Swap { first: @first, second: @second } }
 
 data NewMiss {}
 
-// Returns an item for each chain of the new set. It's none if the chain's figures aren't troubled,
+// Returns an item for each chain of the new set. It's none if the chain isn't too slow,
 // or if no swap can be approved for it.
 pub fn best_swaps(comparison: Comparison) -> List<Advice?> {
   // Each swap was approved for the chain that it's listed under, against the new set.
@@ -44,22 +44,22 @@ pub fn best_swaps(comparison: Comparison) -> List<Advice?> {
 }
 
 fn best_candidates(comparison: Comparison) -> List<Candidate?> {
-  spec wanted = comparison.chains_to_shorten()
+  spec wanted = comparison.too_slow_chains()
   spec count = comparison.after.set.tasks.size
   claim result.size == comparison.after.set.chains.size
 
-  // If any chain's figures are troubled, no pair of tasks is left out.
+  // If any chain is too slow, no pair of tasks is left out.
   claim wanted.is_empty() or every first in 0..count {
     every second in first + 1..count {
       is_as_good(result, try_swap(comparison, wanted, Swap { first, second }))
     }
   }
 
-  troubled = comparison.chains_to_shorten()
+  too_slow = comparison.too_slow_chains()
   task_count = comparison.after.set.tasks.size
   parts = parallel.filled_by(
-    if troubled.is_empty() { 0 } else { task_count },
-    first => try_swaps_from(comparison, troubled, first),
+    if too_slow.is_empty() { 0 } else { task_count },
+    first => try_swaps_from(comparison, too_slow, first),
   )
 
   var best: List<Candidate?> = List.filled(comparison.after.set.chains.size, none)
@@ -73,16 +73,16 @@ fn best_candidates(comparison: Comparison) -> List<Candidate?> {
 }
 
 // Tries one task with each that's listed after it, and returns the best candidate for each chain.
-fn try_swaps_from(comparison: Comparison, troubled: [Size], first: Size) -> List<Candidate?> {
+fn try_swaps_from(comparison: Comparison, too_slow: [Size], first: Size) -> List<Candidate?> {
   claim result.size == comparison.after.set.chains.size
   claim every second in first + 1..comparison.after.set.tasks.size {
-    is_as_good(result, try_swap(comparison, troubled, Swap { first, second }))
+    is_as_good(result, try_swap(comparison, too_slow, Swap { first, second }))
   }
 
   task_count = comparison.after.set.tasks.size
   var best: List<Candidate?> = List.filled(comparison.after.set.chains.size, none)
   for second in first + 1..task_count {
-    keep_better(edit best, try_swap(comparison, troubled, Swap { first, second }))
+    keep_better(edit best, try_swap(comparison, too_slow, Swap { first, second }))
   }
 
   best
@@ -95,15 +95,15 @@ spec fn is_as_good(best: [Candidate?], others: [Candidate?]) -> Bool {
   }
 }
 
-// Returns a candidate for each troubled chain that the swap helps. One rerun serves all of them.
-fn try_swap(comparison: Comparison, troubled: [Size], swap: Swap) -> List<Candidate?> {
+// Returns a candidate for each of these chains that the swap helps. One rerun serves all of them.
+fn try_swap(comparison: Comparison, too_slow: [Size], swap: Swap) -> List<Candidate?> {
   claim result.size == comparison.after.set.chains.size
 
   base = comparison.after
   var found: List<Candidate?> = List.filled(base.set.chains.size, none)
   rerun = harmless_rerun(base, swap) else return found
   chains_harmed = count_harmed(comparison, rerun)
-  for chain in troubled {
+  for chain in too_slow {
     after = rerun.latency(chain)
     if latency.is_shortened(base.latency(chain), after) and after is :flowing(age, reaction) {
       found[chain] = Candidate {
@@ -143,7 +143,7 @@ fn count_harmed(comparison: Comparison, rerun: Version) -> Size {
     after = rerun.latency(chain)
     if not latency.is_worsened(comparison.after.latency(chain), after) { continue }
     verdict = latency.judge(comparison.old_latency(chain), after, comparison.budget(chain))
-    if verdict.is_troubled { count += 1 }
+    if verdict.is_too_slow { count += 1 }
   }
 
   count

@@ -12,7 +12,7 @@ fn swaps_for(old_text: Str, new_text: Str) -> List<Swap?> {
 
 const in_order = sets.in_micros(sets.drive) + "task hog period=10us run=3us priority=0 offset=1us"
 
-test "a chain that isn't troubled gets no swap, even if one would help" {
+test "a chain that isn't too slow gets no swap, even if one would help" {
   expect swaps_for(backward(in_order), backward(in_order)) == [none]
   expect swaps_for(in_order, backward(in_order)) == [Swap { first: 0, second: 1 }]
 }
@@ -49,7 +49,7 @@ test "a swap that spares the other chains beats one that gains more" {
   expect swaps_for(old_text, with_other) == [Swap { first: 1, second: 3 }, none]
 }
 
-test "slowing another chain doesn't count against a swap, unless that leaves it troubled" {
+test "slowing another chain doesn't count against a swap, unless that leaves it too slow" {
   // With small first, the other chain was as slow in the old set as the best swap makes it.
   old_text = with_settings(with_other, "small priority=5; motor priority=6")
   expect swaps_for(old_text, with_other) == [Swap { first: 0, second: 3 }, none]
@@ -158,7 +158,7 @@ fn merit(comparison: Comparison, chain: Size, found: Advice) -> (Int, Int, Int) 
 test "it finds a swap that's as good as the best of all that can be approved" (seed: u64) {
   comparison = shuffled_update(seed)
   found = best_swaps(comparison)
-  for chain in comparison.chains_to_shorten() {
+  for chain in comparison.too_slow_chains() {
     var merits = List<(Int, Int, Int)>()
     for first in 0..comparison.after.set.tasks.size {
       for second in 0..first {

@@ -105,7 +105,7 @@ test "a plan may spend another chain's spare budget" with scenarios {
   })
 }
 
-test "a plan stops short if a further step would trouble another chain" with scenarios {
+test "a plan stops short if a further step would make another chain too slow" with scenarios {
   new_text = "{drive_and_stop}budget drive age=7ms\n"
   report = """
     Ran each task set for 180ms.
