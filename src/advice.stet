@@ -3,40 +3,11 @@
 import ./comparison { Version }
 import ./history
 import ./latency { Latency }
+import ./priority_swap { Swap }
 import ./schedule { is_missed }
 import ./simulation
-import ./task_set { Task, TaskSet }
-
-// Two tasks that exchange their priorities.
-pub data Swap { first: Size, second: Size }
 
 pub type Advice { pub readonly swap: Swap, pub readonly rerun: Version }
-
-pub fn Swap.apply(self, set: TaskSet) -> TaskSet {
-  // The two priorities change places, and nothing else changes.
-  claim result.chains == set.chains and result.tasks.size == set.tasks.size
-  claim every position, task in set.tasks {
-    source = if position == @first {
-      @second
-    } else if position == @second {
-      @first
-    } else {
-      position
-    }
-
-    result.tasks[position] == Task { ..task, priority: set.tasks[source].priority }
-  }
-
-  var swapped = copy set
-  swapped.tasks[@first].priority = set.tasks[@second].priority
-  swapped.tasks[@second].priority = set.tasks[@first].priority
-  swapped
-}
-
-// How far apart the two priorities are.
-pub fn Swap.distance(self, set: TaskSet) -> i128 {
-  (i128(set.tasks[@first].priority) - set.tasks[@second].priority).abs()
-}
 
 // Reruns the set with the swap, and approves it if that shortens the chain and does no harm.
 pub fn approve(base: Version, chain: Size, swap: Swap) -> Advice? {

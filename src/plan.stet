@@ -1,11 +1,11 @@
 // Finds swaps that work together, by taking the best one for the set so far until none helps.
 import parallel
-import ./advice { Swap }
+import ./advice
 import ./comparison { Comparison, Version }
 import ./latency { Latency }
 import ./limits { Limits }
+import ./priority_swap { Swap, is_swapped }
 import ./search
-import ./task_set { Task, TaskSet }
 
 pub type Plan {
   pub readonly swaps: List<Swap>,
@@ -79,29 +79,6 @@ fn make_step(base: Version, limits: [Limits], chain: Size, swap: Swap) -> Versio
   approved = advice.approve(base, chain, swap) else panic("a rerun repeats exactly")
   if raises_an_excess(base, approved.rerun, limits) { panic("a rerun repeats exactly") }
   approved.rerun
-}
-
-// The two sets differ only in their priorities, which have moved as the swaps say.
-pub spec fn is_swapped(set: TaskSet, swaps: [Swap], swapped: TaskSet) -> Bool {
-  swapped.chains == set.chains
-    and swapped.tasks.size == set.tasks.size
-    and every position, task in set.tasks {
-      priority_after(set, swaps, position) is some(priority)
-        and swapped.tasks[position] == Task { ..task, priority }
-    }
-}
-
-spec fn priority_after(set: TaskSet, swaps: [Swap], position: Size) -> Int? {
-  last = swaps.last() else return set.tasks.get(position)?.priority
-  source = if position == last.first {
-    last.second
-  } else if position == last.second {
-    last.first
-  } else {
-    position
-  }
-
-  priority_after(set, swaps[..swaps.size - 1], source)
 }
 
 // Each chain that flowed within its limits still does.

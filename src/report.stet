@@ -1,11 +1,12 @@
 // Writes a comparison for a person to read.
 import unicode
-import ./advice { Advice, Swap }
+import ./advice { Advice }
 import ./comparison { Comparison, Version }
 import ./history { superseded_at }
 import ./latency { Verdict }
 import ./micros { Micros, format }
 import ./plan { Plan }
+import ./priority_swap { Swap }
 import ./recommendations { Recommendations }
 import ./saving { Saved }
 import ./task_set { TaskSet }

@@ -1,10 +1,10 @@
 // Chooses the single swaps that --save makes. Each was approved alone, for the new set as given, so
 // it's judged again here, on the set that the earlier ones have left.
 import bitset { BitSet }
-import ./advice { Advice, Swap }
+import ./advice { Advice }
 import ./comparison { Version }
 import ./latency { Latency }
-import ./plan
+import ./priority_swap { Swap, is_swapped }
 
 pub type SavedSwaps {
   pub readonly swaps: List<Swap>,
@@ -15,7 +15,7 @@ pub type SavedSwaps {
 // `found` has an item for each chain of `base`.
 pub fn SavedSwaps.new(base: Version, found: [Advice?]) -> SavedSwaps {
   // The rerun is of the set with just these swaps made in order, and is as long as its own run.
-  claim plan.is_swapped(base.set, result.swaps, result.rerun.set)
+  claim is_swapped(base.set, result.swaps, result.rerun.set)
   claim result.rerun.outcome.end == base.outcome.end
 
   // No job is newly late, no chain is stopped, and no stalled one waits longer.
@@ -35,7 +35,7 @@ pub fn SavedSwaps.new(base: Version, found: [Advice?]) -> SavedSwaps {
 
   var swaps = List<Swap>(), left_out = List<Swap>(), so_far = copy base
   for item in found {
-    invariant plan.is_swapped(base.set, swaps, so_far.set)
+    invariant is_swapped(base.set, swaps, so_far.set)
     invariant every chain in 0..base.set.chains.size {
       advice.keeps_going(base.latency(chain), so_far.latency(chain))
     }

@@ -1,6 +1,5 @@
 // Makes the recommended swaps in a copy of a task file.
-import ./advice { Swap }
-import ./plan
+import ./priority_swap { Swap, is_swapped }
 import ./task_file { Change }
 import ./task_set { TaskSet }
 
@@ -15,7 +14,7 @@ pub type SavedText {
 pub fn SavedText.new(text: Str, set: TaskSet, swaps: [Swap]) -> SavedText {
   // The copy reads as the set with just these swaps made in order.
   claim task_file.parse(result.text) returns read_as and read_as == result.set
-  claim plan.is_swapped(set, swaps, result.set)
+  claim is_swapped(set, swaps, result.set)
 
   // The changes are all that's written, and they're exactly the priorities that differ.
   claim result.text == task_file.with_changes(text, result.changes)
@@ -24,7 +23,7 @@ pub fn SavedText.new(text: Str, set: TaskSet, swaps: [Swap]) -> SavedText {
 
   var swapped = copy set
   for at, swap in swaps {
-    invariant plan.is_swapped(set, swaps[..at], swapped)
+    invariant is_swapped(set, swaps[..at], swapped)
 
     swapped = swap.apply(swapped)
   }

@@ -4,8 +4,8 @@ import cli
 import file_changes { Snapshot }
 import io
 import system
-import ./advice { Swap }
 import ./comparison { Version }
+import ./priority_swap { Swap }
 import ./recommendations { Recommendations }
 import ./saved_swaps { SavedSwaps }
 import ./saved_text { SavedText }

@@ -1,8 +1,9 @@
 // Tries every swap of two priorities, and picks the best one for each chain that's too slow.
 import parallel
-import ./advice { Advice, Swap }
+import ./advice { Advice }
 import ./comparison { Comparison, Version }
 import ./latency
+import ./priority_swap { Swap }
 
 // Candidates are compared field by field, and the least is best.
 data Candidate {
