@@ -1,8 +1,9 @@
 // Decides whether a priority swap may be recommended. Only this module can make an Advice, so a
 // search can propose anything without being trusted.
+import bitset { BitSet }
 import ./comparison { Version }
 import ./history
-import ./latency { Latency }
+import ./latency { Latency, is_slowed }
 import ./priority_swap { Swap }
 import ./schedule { is_missed }
 import ./simulation
@@ -125,4 +126,18 @@ pub fn stops_a_chain(base: Version, rerun: Version) -> Bool {
   }
 
   false
+}
+
+// The report's "But it slows" lines name these chains, and --save lets a swap slow no others.
+pub fn slowed_chains(base: Version, rerun: Version) -> BitSet {
+  claim every chain in 0..base.set.chains.size {
+    result.has(chain) == is_slowed(base.latency(chain), rerun.latency(chain))
+  }
+
+  var chains = BitSet.new()
+  for chain in 0..base.set.chains.size {
+    if is_slowed(base.latency(chain), rerun.latency(chain)) { chains.add(chain) }
+  }
+
+  chains
 }

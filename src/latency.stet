@@ -73,6 +73,15 @@ pub fn is_worsened(before: Latency, after: Latency) -> Bool {
   }
 }
 
+// Returns true if the chain flows both times, and got slower in some way.
+pub fn is_slowed(before: Latency, after: Latency) -> Bool {
+  claim result
+    == (before is :flowing(_, _) and after is :flowing(_, _) and is_worsened(before, after))
+
+  (:flowing(old_age, old_reaction), :flowing(age, reaction)) = (before, after) else return false
+  age > old_age or reaction > old_reaction
+}
+
 // A measure's limit is its budget, or else its figure in the old set, if it has one.
 pub fn limits_for(before: Latency?, budget: Limits) -> Limits {
   some(:flowing(age, reaction) | :stalled(age, reaction)) = before else return budget

@@ -190,13 +190,11 @@ fn instruction(set: TaskSet, swap: Swap) -> Text {
 
 fn recommendation(base: Version, best: Advice) -> Text {
   var out = "  {instruction(base.set, best.swap)} The rerun adds no missed deadline.\n"
-  for position, chain in base.set.chains {
-    before = base.latency(position)
-    after = best.rerun.latency(position)
-    if not latency.is_worsened(before, after) { continue }
+  for chain in advice.slowed_chains(base, best.rerun).iter() {
     (:flowing(old_age, old_reaction), :flowing(age, reaction)) =
-      (before, after) else panic("a swap that stops a chain isn't approved")
-    out.add("  But it slows {chain.name}: worst age {format(old_age)} -> {format(age)}, ")
+      (base.latency(chain), best.rerun.latency(chain)) else panic("a slowed chain flows both times")
+    name = base.set.chains[chain].name
+    out.add("  But it slows {name}: worst age {format(old_age)} -> {format(age)}, ")
     out.add("worst reaction {format(old_reaction)} -> {format(reaction)}.\n")
   }
 

@@ -1,9 +1,9 @@
 // Chooses the single swaps that --save makes. Each was approved alone, for the new set as given, so
 // it's judged again here, on the set that the earlier ones have left.
 import bitset { BitSet }
-import ./advice { Advice }
+import ./advice { Advice, slowed_chains }
 import ./comparison { Version }
-import ./latency { Latency }
+import ./latency { is_slowed }
 import ./priority_swap { Swap, is_swapped }
 
 pub type SavedSwaps {
@@ -81,27 +81,4 @@ fn served_by(found: [Advice?], swaps: [Swap]) -> BitSet {
   }
 
   chains
-}
-
-// For an approved swap, these are the chains that its "But it slows" lines name.
-fn slowed_chains(base: Version, rerun: Version) -> BitSet {
-  claim every chain in 0..base.set.chains.size {
-    result.has(chain) == is_slowed(base.latency(chain), rerun.latency(chain))
-  }
-
-  var chains = BitSet.new()
-  for chain in 0..base.set.chains.size {
-    if is_slowed(base.latency(chain), rerun.latency(chain)) { chains.add(chain) }
-  }
-
-  chains
-}
-
-fn is_slowed(before: Latency, after: Latency) -> Bool {
-  // The report goes by `is_worsened` to name the chains that a swap slows.
-  claim result
-    == (before is :flowing(_, _) and after is :flowing(_, _) and latency.is_worsened(before, after))
-
-  (:flowing(old_age, old_reaction), :flowing(age, reaction)) = (before, after) else return false
-  age > old_age or reaction > old_reaction
 }
