@@ -1,11 +1,10 @@
 // Finds swaps that work together, by taking the best one for the set so far until none helps.
-import parallel
 import ./advice
 import ./comparison { Comparison, Version }
 import ./latency { Latency }
 import ./limits { Limits }
 import ./priority_swap { Swap, is_swapped }
-import ./search
+import ./trials { is_as_good }
 
 pub type Plan {
   pub readonly swaps: List<Swap>,
@@ -21,8 +20,7 @@ Shortfall is Ordered
 data Step {
   leaves: Shortfall,
   distance: i128,
-  first: Size,
-  second: Size,
+  swap: Swap,
   chain: Size,  // A chain that's too slow, and that the swap shortens.
 }
 
@@ -56,9 +54,8 @@ pub fn Plan.new(comparison: Comparison) -> Plan {
     invariant advice.keeps_deadlines(comparison.after, so_far.after)
     invariant keeps_within(comparison.after, so_far.after, limits)
 
-    swap = Swap { first: step.first, second: step.second }
-    so_far.after = make_step(so_far.after, limits, step.chain, swap)
-    swaps.push(swap)
+    so_far.after = make_step(so_far.after, limits, step.chain, step.swap)
+    swaps.push(step.swap)
   }
 
   Plan { swaps, rerun: so_far }
@@ -97,60 +94,28 @@ fn best_step(so_far: Comparison, limits: [Limits]) -> Step? {
   // If any chain is too slow, no pair of tasks is left out.
   claim wanted.is_empty() or every first in 0..count {
     every second in first + 1..count {
-      is_as_good(result, try_step(so_far.after, limits, wanted, Swap { first, second }))
+      is_as_good([result], [try_step(so_far.after, limits, wanted, Swap { first, second })])
     }
   }
 
   too_slow = so_far.too_slow_chains()
   if too_slow.is_empty() { return none }
 
+  // A plan has just one goal, which is the whole set's shortfall.
   base = so_far.after
-  parts =
-    parallel.filled_by(base.set.tasks.size, first => best_step_from(base, limits, too_slow, first))
-  var best: Step? = none
-  for at, part in parts {
-    invariant every done in 0..at { is_as_good(best, parts[done]) }
-
-    best = better(best, part)
-  }
-
-  best
-}
-
-// Tries one task with each that's listed after it.
-fn best_step_from(base: Version, limits: [Limits], too_slow: [Size], first: Size) -> Step? {
-  claim every second in first + 1..base.set.tasks.size {
-    is_as_good(result, try_step(base, limits, too_slow, Swap { first, second }))
-  }
-
-  var best: Step? = none
-  for second in first + 1..base.set.tasks.size {
-    best = better(best, try_step(base, limits, too_slow, Swap { first, second }))
-  }
-
-  best
-}
-
-spec fn is_as_good(best: Step?, other: Step?) -> Bool {
-  if other is some(step) { best is some(kept) and kept <= step } else { true }
-}
-
-fn better(one: Step?, other: Step?) -> Step? {
-  claim is_as_good(result, one) and is_as_good(result, other)
-
-  if (one, other) is (some(a), some(b)) and b < a { other } else { one else other }
+  trials.best_of_all(base.set.tasks.size, 1, swap => [try_step(base, limits, too_slow, swap)])[0]
 }
 
 // It's none unless the swap qualifies.
 fn try_step(base: Version, limits: [Limits], too_slow: [Size], swap: Swap) -> Step? {
-  rerun = try search.harmless_rerun(base, swap)
+  rerun = try trials.harmless_rerun(base, swap)
   chain = try too_slow.first_where(at => latency.is_shortened(base.latency(at), rerun.latency(at)))
   if raises_an_excess(base, rerun, limits) { return none }
 
   // No chain has stopped, so this is lower just if one has begun to flow or the excess has fallen.
   leaves = shortfall(rerun, limits)
   if leaves >= shortfall(base, limits) { return none }
-  Step { leaves, distance: swap.distance(base.set), first: swap.first, second: swap.second, chain }
+  Step { leaves, distance: swap.distance(base.set), swap, chain }
 }
 
 // A chain that only begins to flow in the rerun had no excess to raise.

@@ -4,6 +4,9 @@ import ./task_set { Task, TaskSet }
 // Two tasks that exchange their priorities.
 pub data Swap { first: Size, second: Size }
 
+// Of two swaps that do as well, the one whose tasks are listed first comes first.
+Swap is Ordered
+
 pub fn Swap.apply(self, set: TaskSet) -> TaskSet {
   // The two priorities change places, and nothing else changes.
   claim result.chains == set.chains and result.tasks.size == set.tasks.size

@@ -1,9 +1,9 @@
 // Tries every swap of two priorities, and picks the best one for each chain that's too slow.
-import parallel
 import ./advice { Advice }
 import ./comparison { Comparison, Version }
 import ./latency
 import ./priority_swap { Swap }
+import ./trials { is_as_good }
 
 // Candidates are compared field by field, and the least is best.
 data Candidate {
@@ -12,15 +12,10 @@ data Candidate {
   reaction: Int,
   age: Int,
   distance: i128,  // Between the two priorities, so that the smaller change wins a tie.
-  first: Size,
-  second: Size,
+  swap: Swap,
 }
 
 Candidate is Ordered
-
-fn Candidate.swap(self) -> Swap { Swap { first: @first, second: @second } }
-
-data NewMiss {}
 
 // Returns an item for each chain of the new set. It's none if the chain isn't too slow,
 // or if no swap can be approved for it.
@@ -33,14 +28,12 @@ pub fn best_swaps(comparison: Comparison) -> List<Advice?> {
   }
 
   // It's the one that came out best of all the pairs.
-  claim every chain, found in result {
-    found?.swap == best_candidates(comparison)[chain].map(best => best.swap())
-  }
+  claim every chain, found in result { found?.swap == best_candidates(comparison)[chain]?.swap }
 
   best = best_candidates(comparison)
   List.filled_by(best.size, chain => {
     candidate = try best[chain]
-    advice.approve(comparison.after, chain, candidate.swap()) else panic("a rerun repeats exactly")
+    advice.approve(comparison.after, chain, candidate.swap) else panic("a rerun repeats exactly")
   })
 }
 
@@ -57,43 +50,10 @@ fn best_candidates(comparison: Comparison) -> List<Candidate?> {
   }
 
   too_slow = comparison.too_slow_chains()
-  task_count = comparison.after.set.tasks.size
-  parts = parallel.filled_by(
-    if too_slow.is_empty() { 0 } else { task_count },
-    first => try_swaps_from(comparison, too_slow, first),
-  )
+  set = comparison.after.set
+  if too_slow.is_empty() { return List.filled(set.chains.size, none) }
 
-  var best: List<Candidate?> = List.filled(comparison.after.set.chains.size, none)
-  for at, part in parts {
-    invariant every done in 0..at { is_as_good(best, parts[done]) }
-
-    keep_better(edit best, part)
-  }
-
-  best
-}
-
-// Tries one task with each that's listed after it, and returns the best candidate for each chain.
-fn try_swaps_from(comparison: Comparison, too_slow: [Size], first: Size) -> List<Candidate?> {
-  claim result.size == comparison.after.set.chains.size
-  claim every second in first + 1..comparison.after.set.tasks.size {
-    is_as_good(result, try_swap(comparison, too_slow, Swap { first, second }))
-  }
-
-  task_count = comparison.after.set.tasks.size
-  var best: List<Candidate?> = List.filled(comparison.after.set.chains.size, none)
-  for second in first + 1..task_count {
-    keep_better(edit best, try_swap(comparison, too_slow, Swap { first, second }))
-  }
-
-  best
-}
-
-// For each chain that `others` has a candidate for, `best` has one that's at least as good.
-spec fn is_as_good(best: [Candidate?], others: [Candidate?]) -> Bool {
-  best.size == others.size and every chain, other in others {
-    if other is some(candidate) { best[chain] is some(kept) and kept <= candidate }
-  }
+  trials.best_of_all(set.tasks.size, set.chains.size, swap => try_swap(comparison, too_slow, swap))
 }
 
 // Returns a candidate for each of these chains that the swap helps. One rerun serves all of them.
@@ -102,7 +62,7 @@ fn try_swap(comparison: Comparison, too_slow: [Size], swap: Swap) -> List<Candid
 
   base = comparison.after
   var found: List<Candidate?> = List.filled(base.set.chains.size, none)
-  rerun = harmless_rerun(base, swap) else return found
+  rerun = trials.harmless_rerun(base, swap) else return found
   chains_harmed = count_harmed(comparison, rerun)
   for chain in too_slow {
     after = rerun.latency(chain)
@@ -113,29 +73,12 @@ fn try_swap(comparison: Comparison, too_slow: [Size], swap: Swap) -> List<Candid
         reaction,
         age,
         distance: swap.distance(base.set),
-        first: swap.first,
-        second: swap.second,
+        swap,
       }
     }
   }
 
   found
-}
-
-// It's none if the swap can't be approved for any chain, since it changes nothing, makes a job late
-// or stops a chain.
-pub fn harmless_rerun(base: Version, swap: Swap) -> Version? {
-  if swap.distance(base.set) == 0 { return none }
-
-  // Most swaps that are far apart make a job late at once, so their reruns are short.
-  rerun = Version.watched(swap.apply(base.set), base.outcome.end, (task, job) => {
-    if not base.outcome.missed[task].has(job) { fail NewMiss {} }
-  }) catch _ {
-    return none
-  }
-
-  if advice.adds_a_miss(base, rerun) or advice.stops_a_chain(base, rerun) { return none }
-  rerun
 }
 
 fn count_harmed(comparison: Comparison, rerun: Version) -> Size {
@@ -148,15 +91,4 @@ fn count_harmed(comparison: Comparison, rerun: Version) -> Size {
   }
 
   count
-}
-
-fn keep_better(edit best: [Candidate?], others: [Candidate?]) {
-  require best.size == others.size
-  claim is_as_good(best, old best) and is_as_good(best, others)
-
-  for chain, other in others {
-    candidate = other else continue
-    if best[chain] is some(earlier) and earlier < candidate { continue }
-    best[chain] = candidate
-  }
 }
