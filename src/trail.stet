@@ -14,132 +14,154 @@ pub data Target { chain: Size, age: Delay }
 // One job on the way from a sample to an output.
 pub data Visit { read_at: Micros, written_at: Micros }
 
-// A visit that had a target's sample, and the step that it got the sample from. Steps are named by
+// A visit that had a target's sample, and the hop that it got the sample from. Hops are named by
 // their positions in one list, since allocating each made long chains ten times as slow.
-data Step { visit: Visit, earlier: Size? }
+data Hop { visit: Visit, earlier: Size? }
 
 // How far a target's sample has got at one stage of its chain.
-data Stage {
-  task: Size,
+data Progress {
   read_at: Micros? = none,  // It's none unless the task's latest job read the sample.
-  read_from: Size? = none,  // The step that it read it from.
-  buffered: Size? = none,   // The step that wrote it to the buffer that follows, while it's there.
+  read_from: Size? = none,  // The hop that it read it from.
+  buffered: Size? = none,   // The hop that wrote it to the buffer that follows, while it's there.
 }
 
-type Search { age: Delay, stages: List<Stage> }
+// One target's sample, as it's followed along its chain.
+type Pursuit { age: Delay, stages: List<Progress> }
 
-// A stage that's a task's own, or whose buffer it overwrites.
-data Place { search: Size, stage: Size }
+// A stage of the pursuit at this position.
+data Watch { pursuit: Size, stage: Size }
+
+// The stages that one task's jobs act on. They read and write at their own, and overwrite the
+// buffers that follow the others.
+type Watches { own: List<Watch> = [], overwritten: List<Watch> = [] }
+
+// Dropping dead ends visits every hop and every stage, so it waits until there are this many times
+// as many hops as that last left. Any factor above 1 keeps its cost for each hop constant, and a
+// larger one spends memory to save time.
+const growth_between_drops = 4
 
 // Returns a visit for each task of each target's chain, or none if that sample didn't lead to that
 // output.
 pub fn retrace(set: TaskSet, targets: [Target]) -> List<List<Visit>?> {
-  var searches = targets.map(target => Search {
+  var pursuits = targets.map(target => Pursuit {
     age: target.age,
-    stages: set.chains[target.chain].tasks.map(task => Stage { task }),
+    stages: List.filled(set.chains[target.chain].tasks.size, Progress {}),
   })
 
-  var waiting = List.filled_by(targets.size, search => Size(search))
-  waiting.sort_by_int(search => -targets[search].age.sampled)
-  var places = List.filled(set.tasks.size, List<Place>())
-  stage_count = searches.sum(search => search.stages.size)
-  var steps = List<Step>(), room = stage_count
+  var waiting = List.filled_by(targets.size, pursuit => Size(pursuit))
+  waiting.sort_by_int(pursuit => -targets[pursuit].age.sampled)
+  var watches = List.filled(set.tasks.size, Watches {})
+  stage_count = pursuits.sum(pursuit => pursuit.stages.size)
+  var hops = List<Hop>(), room = stage_count
   var kernel = Kernel(set.tasks, targets.map(target => target.age.output).max() else 0)
   while kernel.next_turn() is some(turn) {
-    while waiting.last() is some(search) and targets[search].age.sampled <= kernel.now {
-      add_places(edit places, set, targets[search].chain, search)
+    while waiting.last() is some(pursuit) and targets[pursuit].age.sampled <= kernel.now {
+      add_watches(edit watches, set, targets[pursuit], pursuit)
       waiting.pop()
     }
 
-    edit own = places[turn.task]
-    if own.is_empty() { continue }
+    // A watch is dropped once its output has passed. Doing that in a pass of its own was slower.
+    edit watched = watches[turn.task]
+    if watched.own.is_empty() and watched.overwritten.is_empty() { continue }
     if turn.start is some(time) {
-      own.retain(place => time < searches[place.search].age.output)
-      for place in own { searches[place.search].start(place.stage, turn.task, time) }
+      watched.own.retain(watch => {
+        edit pursuit = pursuits[watch.pursuit]
+        pursuit.read(watch.stage, time)
+        time < pursuit.age.output
+      })
     }
 
     if turn.finish is some(time) {
-      for place in own {
-        searches[place.search].finish(place.stage, turn.task, time, edit steps)
-      }
+      for watch in watched.own { pursuits[watch.pursuit].write(watch.stage, time, edit hops) }
+      watched.overwritten.retain(watch => {
+        edit pursuit = pursuits[watch.pursuit]
+        pursuit.overwrite(watch.stage)
+        time < pursuit.age.output
+      })
     }
 
     // Memory then stays in step with the ways that are still open, however long the run is.
-    if steps.size > room {
-      drop_dead_ends(edit steps, edit searches)
-      room = 4 * (steps.size + stage_count)
+    if hops.size > room {
+      drop_dead_ends(edit hops, edit pursuits)
+      room = growth_between_drops * (hops.size + stage_count)
     }
   }
 
-  searches.map(search => visits(steps, try search.stages[search.stages.size - 1].buffered))
+  pursuits.map(pursuit => visits(hops, try pursuit.stages[pursuit.stages.size - 1].buffered))
 }
 
-fn add_places(edit places: List<List<Place>>, set: TaskSet, position: Size, search: Size) {
-  chain = set.chains[position]
+// `watches` has an item for each task.
+fn add_watches(edit watches: List<Watches>, set: TaskSet, target: Target, pursuit: Size) {
+  chain = set.chains[target.chain]
   for stage, owner in chain.tasks {
-    places[owner].push(Place { search, stage })
+    watch = Watch { pursuit, stage }
+    watches[owner].own.push(watch)
     buffer = set.buffer_after(chain, stage) else continue
     for other, task in set.tasks {
-      if other != owner and task.writes.has(buffer) { places[other].push(Place { search, stage }) }
+      if other != owner and task.writes.has(buffer) { watches[other].overwritten.push(watch) }
     }
   }
 }
 
-inline fn Search.start(edit self, at: Size, task: Size, time: Micros) {
-  if task != @stages[at].task { return }
+// A job of the stage's own task starts.
+inline fn Pursuit.read(edit self, at: Size, time: Micros) {
   read_from = if at > 0 { @stages[at - 1].buffered } else { none }
   has_sample = if at > 0 { read_from is not none } else { time == @age.sampled }
   @stages[at].read_at = if has_sample { time } else { none }
   @stages[at].read_from = read_from
 }
 
-inline fn Search.finish(edit self, at: Size, task: Size, time: Micros, edit steps: List<Step>) {
+// That job finishes. At the last stage, only the target's own output counts.
+inline fn Pursuit.write(edit self, at: Size, time: Micros, edit hops: List<Hop>) {
   if at == @stages.size - 1 and time != @age.output { return }
   edit stage = @stages[at]
-  if task == stage.task and stage.read_at is some(read_at) {
-    stage.buffered = steps.size
-    steps.push(Step { visit: Visit { read_at, written_at: time }, earlier: stage.read_from })
+  if stage.read_at is some(read_at) {
+    stage.buffered = hops.size
+    hops.push(Hop { visit: Visit { read_at, written_at: time }, earlier: stage.read_from })
   } else {
     stage.buffered = none
   }
 }
 
-// Keeps just the steps that lead to a stage, and renumbers them.
-fn drop_dead_ends(edit steps: List<Step>, edit searches: List<Search>) {
-  var is_needed = List.filled(steps.size, false)
-  for search in searches {
-    for stage in search.stages {
+// Some other task publishes to the buffer that follows this stage.
+inline fn Pursuit.overwrite(edit self, at: Size) { @stages[at].buffered = none }
+
+// Keeps just the hops that lead to a stage, and renumbers them.
+fn drop_dead_ends(edit hops: List<Hop>, edit pursuits: List<Pursuit>) {
+  var is_needed = List.filled(hops.size, false)
+  for pursuit in pursuits {
+    for stage in pursuit.stages {
       if stage.read_from is some(at) { is_needed[at] = true }
       if stage.buffered is some(at) { is_needed[at] = true }
     }
   }
 
-  for at, step in reverse steps {
-    if is_needed[at] and step.earlier is some(earlier) { is_needed[earlier] = true }
+  for at, hop in reverse hops {
+    if is_needed[at] and hop.earlier is some(earlier) { is_needed[earlier] = true }
   }
 
-  var moved_to = List.filled(steps.size, Size(0)), kept: Size = 0
-  for at in 0..steps.size {
+  var moved_to = List.filled(hops.size, Size(0)), kept: Size = 0
+  for at in 0..hops.size {
     if not is_needed[at] { continue }
-    steps[kept] = Step { ..steps[at], earlier: steps[at].earlier.map(step => moved_to[step]) }
+    hops[kept] = Hop { ..hops[at], earlier: hops[at].earlier.map(hop => moved_to[hop]) }
     moved_to[at] = kept
     kept += 1
   }
 
-  steps.truncate(kept)
-  for edit search in searches {
-    for edit stage in search.stages {
-      stage.read_from = stage.read_from.map(step => moved_to[step])
-      stage.buffered = stage.buffered.map(step => moved_to[step])
+  hops.truncate(kept)
+  for edit pursuit in pursuits {
+    for edit stage in pursuit.stages {
+      stage.read_from = stage.read_from.map(hop => moved_to[hop])
+      stage.buffered = stage.buffered.map(hop => moved_to[hop])
     }
   }
 }
 
-fn visits(steps: [Step], last: Size) -> List<Visit> {
+fn visits(hops: [Hop], last: Size) -> List<Visit> {
   var found = List<Visit>(), rest: Size? = last
   while rest is some(at) {
-    found.push(steps[at].visit)
-    rest = steps[at].earlier
+    found.push(hops[at].visit)
+    rest = hops[at].earlier
   }
 
   found.reversed()
