@@ -14,6 +14,7 @@ import ./saving { Destination }
 import ./search
 import ./task_file
 import ./task_set { TaskSet }
+import ./trace { Trace }
 import ./workload
 
 // The most jobs that either set may release, unless the run's length was chosen with --for.
@@ -200,7 +201,8 @@ fn main() -> u8 {
     none
   }
 
-  io.with_stdout(add => add(report.text(comparison, recommended, options.trace, saved))) catch e {
+  traced = if options.trace { Trace(comparison, recommended) } else { Trace.empty() }
+  io.with_stdout(add => add(report.text(comparison, recommended, traced, saved))) catch e {
     return io.report(3, "how-old: the report is incomplete: {e}")
   }
 

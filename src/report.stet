@@ -10,22 +10,20 @@ import ./priority_swap { Swap }
 import ./recommendations { Recommendations }
 import ./saving { Saved }
 import ./task_set { TaskSet }
-import ./tracker { Delay }
-import ./trail { Target, Visit }
+import ./trace { Label, Trace, Trail }
 import ./workload
 
-// A chain as one version ran it. It has trails only with --trace.
-type Side { label: Text, version: read Version, chain: Size, trails: List<Trail> }
+// A chain as one version ran it, which makes one row of a table. It has trails only with --trace.
+type Side { label: Str, version: read Version, chain: Size, trails: [Trail] }
 
-data Trail { age: Delay, visits: List<Visit> }
-
-// Each has an item for each of its version's chains. `plan` is empty unless a plan has steps.
-type Sides { before: List<Side>, after: List<Side>, plan: List<Side> }
+fn Side.new(label: Label, version: Version, chain: Size, trace: Trace) -> Side {
+  Side { label: label.text, version, chain, trails: trace.trails(label, chain) }
+}
 
 pub fn text(
   comparison: Comparison,
   recommended: Recommendations,
-  with_trails: Bool,
+  trace: Trace,
   saved: Saved?,
 ) -> Text {
   // Every chain with no output is flagged by name.
@@ -33,27 +31,18 @@ pub fn text(
     flags_if_silent(result, comparison, chain)
   }
 
-  var all = Sides {
-    before: every_side("old", comparison.before, with_trails),
-    after: every_side("new", comparison.after, with_trails),
-    plan: [],
-  }
-
-  if recommended is :planned(plan) and not plan.swaps.is_empty() {
-    all.plan = every_side("plan", plan.rerun.after, with_trails)
-  }
-
   var sections: List<Text> = [heading(comparison)]
   for position in 0..comparison.after.set.chains.size {
     invariant sections.size == position + 1
     invariant every done in 0..position { flags_if_silent(sections[done + 1], comparison, done) }
 
-    sections.push(chain_section(comparison, position, all, recommended, with_trails))
+    sections.push(chain_section(comparison, position, recommended, trace))
   }
 
   for chain in comparison.dropped_chains() {
     name = comparison.before.set.chains[chain].name
-    sections.push("chain {name}: DROPPED\n{details([all.before[chain]])}")
+    side = Side(:before, comparison.before, chain, trace)
+    sections.push("chain {name}: DROPPED\n{details([side])}")
   }
 
   if recommended is :planned(plan) { sections.push(plan_section(comparison.after.set, plan)) }
@@ -61,33 +50,6 @@ pub fn text(
   sections.push("Troubled chains: {troubled_names(comparison)}\n")
 
   sections.join("\n")
-}
-
-fn every_side(label: Str, version: Version, with_trails: Bool) -> List<Side> {
-  sides_of(label, version, List.filled_by(version.set.chains.size, chain => chain), with_trails)
-}
-
-// Trails take a replay of the run, so ask for all of a version's chains at once.
-fn sides_of(label: Str, version: Version, chains: [Size], with_trails: Bool) -> List<Side> {
-  var sides = chains.map(chain => Side { label, version, chain, trails: [] })
-  if not with_trails { return sides }
-
-  var targets = List<Target>(), owners = List<Size>()
-  for at, chain in chains {
-    tracker = version.outcome.chains[chain]
-    (some(best), some(worst)) = (tracker.best_age, tracker.worst_age) else continue
-    for age in if best == worst { [best][..] } else { [best, worst][..] } {
-      targets.push(Target { chain, age })
-      owners.push(at)
-    }
-  }
-
-  for at, found in trail.retrace(version.set, targets) {
-    visits = found else panic("an age has no trail")
-    sides[owners[at]].trails.push(Trail { age: targets[at].age, visits })
-  }
-
-  sides
 }
 
 fn troubled_names(comparison: Comparison) -> Text {
@@ -138,29 +100,30 @@ spec fn flag(comparison: Comparison, chain: Size) -> [u8] {
 fn chain_section(
   comparison: Comparison,
   chain: Size,
-  all: Sides,
   recommended: Recommendations,
-  with_trails: Bool,
+  trace: Trace,
 ) -> Text {
   claim flags_if_silent(result, comparison, chain)
 
   var sides = List<Side>()
-  if comparison.old_position(chain) is some(earlier) { sides.push(all.before[earlier]) }
+  if comparison.old_position(chain) is some(earlier) {
+    sides.push(Side(:before, comparison.before, earlier, trace))
+  }
 
-  sides.push(all.after[chain])
+  sides.push(Side(:after, comparison.after, chain, trace))
 
   verdict = comparison.verdict(chain)
   var conclusion = ""
   if verdict.is_too_slow and recommended is :single(found) {
     if found[chain] is some(best) {
-      sides += sides_of("swap", best.rerun, [chain], with_trails)
+      sides.push(Side(:swap, best.rerun, chain, trace))
       conclusion = recommendation(comparison.after, best)
     } else {
       conclusion = "  No single priority swap shortens it safely.\n"
     }
   }
 
-  if not all.plan.is_empty() { sides.push(all.plan[chain]) }
+  if recommended.plan_rerun() is some(rerun) { sides.push(Side(:plan, rerun, chain, trace)) }
 
   name = comparison.after.set.chains[chain].name
   body = details(sides) + budget_line(comparison, chain)
