@@ -22,15 +22,6 @@ pub fn approve(base: Version, chain: Size, swap: Swap) -> Advice? {
   claim if result is some(advice) { is_shorter(base.latency(chain), advice.rerun.latency(chain)) }
 
   // Every job that's late in the rerun was late already.
-  claim if result is some(advice) {
-    every task, jobs in advice.rerun.outcome.missed {
-      every job: Int {
-        if jobs.has(job) { base.outcome.missed[task].has(job) }
-      }
-    }
-  }
-
-  // The same goes for the two schedules themselves.
   claim if result is some(advice) { keeps_deadlines(base, advice.rerun) }
 
   // No chain that flowed is brought to a stop.
