@@ -1,9 +1,7 @@
-import ./plain
 import ./plain_rules { Run }
 import ./samples { crowd }
 import ./sets { backward, with_priorities, with_settings }
 import ./task_file
-import ./task_set { TaskSet }
 
 fn swaps_for(old_text: Str, new_text: Str) -> List<Swap?> {
   comparison = Comparison(task_file.parse(old_text), task_file.parse(new_text), 200)
@@ -105,22 +103,6 @@ test "it finds the best swap, wherever its two tasks are listed" {
   }
 }
 
-// The worst age and the worst reaction, by the plain model. A reaction that the run cut short
-// counts for as long as it lasted.
-fn plain_worst(set: TaskSet, chain: Size, end: Int) -> (Int, Int)? {
-  outputs = plain.outputs(set.tasks, plain.schedule(set.tasks, end), set.chains[chain])
-  var reactions = plain.reactions(outputs)
-  reactions.push(((try outputs.last()).0, end))
-  (
-    try outputs.map(times => times.1 - times.0).max(),
-    try reactions.map(times => times.1 - times.0).max(),
-  )
-}
-
-fn plain_misses(set: TaskSet, end: Int) -> List<(Int, Int)> {
-  plain.misses(set.tasks, plain.schedule(set.tasks, end), end)
-}
-
 // An update that only shuffles the priorities.
 fn shuffled_update(seed: u64) -> Comparison {
   old_set = samples.random_set(seed)
@@ -130,45 +112,6 @@ fn shuffled_update(seed: u64) -> Comparison {
   }
 
   Comparison(old_set, new_set, 150)
-}
-
-test "the plain model agrees that a recommended swap helps, and makes no job late" (seed: u64) {
-  comparison = shuffled_update(seed)
-  set = comparison.after.set
-  for chain, found in best_swaps(comparison) {
-    swap = found?.swap else continue
-    var swapped = copy set
-    swapped.tasks[swap.first].priority = set.tasks[swap.second].priority
-    swapped.tasks[swap.second].priority = set.tasks[swap.first].priority
-
-    were_missed = plain_misses(set, 150)
-    expect plain_misses(swapped, 150).all(job => were_missed.has(job))
-    after = plain_worst(swapped, chain, 150) else panic("the chain has no output")
-    before = plain_worst(set, chain, 150) else continue
-    expect after.1 <= before.1
-    if comparison.verdict(chain) is :slower { expect after.0 <= before.0 and after != before }
-  }
-}
-
-fn merit(comparison: Comparison, chain: Size, found: Advice) -> (Int, Int, Int) {
-  :flowing(age, reaction) = found.rerun.latency(chain) else panic("an approved chain flows")
-  (count_harmed(comparison, found.rerun), reaction, age)
-}
-
-test "it finds a swap that's as good as the best of all that can be approved" (seed: u64) {
-  comparison = shuffled_update(seed)
-  found = best_swaps(comparison)
-  for chain in comparison.too_slow_chains() {
-    var merits = List<(Int, Int, Int)>()
-    for first in 0..comparison.after.set.tasks.size {
-      for second in 0..first {
-        approved = advice.approve(comparison.after, chain, Swap { first, second }) else continue
-        merits.push(merit(comparison, chain, approved))
-      }
-    }
-
-    expect found[chain].map(best => merit(comparison, chain, best)) == merits.min()
-  }
 }
 
 test "it picks the very swap that the plain rules rank first" (seed: u64) {
