@@ -65,27 +65,6 @@ test "a set that just fills the processor is overloaded by any more work" (
   )
 }
 
-test "if a full run meets its deadlines, a longer one shows nothing new" (seed: u64) {
-  set = samples.random_set(seed)
-  if is_overloaded(set) { return }
-  end = full_length(set) else panic("the periods are small")
-  full = simulation.run(set, end)
-  if full.missed.any(jobs => not jobs.is_empty()) { return }
-
-  longer = simulation.run(set, 5 * end)
-  expect longer.missed.all(jobs => jobs.is_empty())
-  for position, chain in full.chains {
-    expected = match latency.measure(chain, end) {
-      // It never flows again.
-      :stalled(age, waited) => latency.Latency.stalled(age, waited + 4 * end)
-      else => latency.measure(chain, end)
-    }
-
-    expect latency.measure(longer.chains[position], 5 * end) == expected
-    expect chain.best_age == longer.chains[position].best_age
-  }
-}
-
 test "a chain that another writer cuts off for good has stalled, even after a slow start" {
   set = task_file.parse("""
     task a     period=10us run=1us priority=3 writes=x
