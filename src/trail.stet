@@ -20,6 +20,7 @@ data Hop { visit: Visit, earlier: Size? }
 
 // How far a target's sample has got at one stage of its chain.
 data Progress {
+  task: Size,
   read_at: Micros? = none,  // It's none unless the task's latest job read the sample.
   read_from: Size? = none,  // The hop that it read it from.
   buffered: Size? = none,   // The hop that wrote it to the buffer that follows, while it's there.
@@ -28,12 +29,8 @@ data Progress {
 // One target's sample, as it's followed along its chain.
 type Pursuit { age: Delay, stages: List<Progress> }
 
-// A stage of the pursuit at this position.
+// A stage of a pursuit that a task's jobs act on, as its own task or by overwriting its buffer.
 data Watch { pursuit: Size, stage: Size }
-
-// The stages that one task's jobs act on. They read and write at their own, and overwrite the
-// buffers that follow the others.
-type Watches { own: List<Watch> = [], overwritten: List<Watch> = [] }
 
 // Dropping dead ends visits every hop and every stage, so it waits until there are this many times
 // as many hops as that last left. Any factor above 1 keeps its cost for each hop constant, and a
@@ -45,12 +42,12 @@ const growth_between_drops = 4
 pub fn retrace(set: TaskSet, targets: [Target]) -> List<List<Visit>?> {
   var pursuits = targets.map(target => Pursuit {
     age: target.age,
-    stages: List.filled(set.chains[target.chain].tasks.size, Progress {}),
+    stages: set.chains[target.chain].tasks.map(task => Progress { task }),
   })
 
   var waiting = List.filled_by(targets.size, pursuit => Size(pursuit))
   waiting.sort_by_int(pursuit => -targets[pursuit].age.sampled)
-  var watches = List.filled(set.tasks.size, Watches {})
+  var watches = List.filled(set.tasks.size, List<Watch>())
   stage_count = pursuits.sum(pursuit => pursuit.stages.size)
   var hops = List<Hop>(), room = stage_count
   var kernel = Kernel(set.tasks, targets.map(target => target.age.output).max() else 0)
@@ -60,24 +57,17 @@ pub fn retrace(set: TaskSet, targets: [Target]) -> List<List<Visit>?> {
       waiting.pop()
     }
 
-    // A watch is dropped once its output has passed. Doing that in a pass of its own was slower.
     edit watched = watches[turn.task]
-    if watched.own.is_empty() and watched.overwritten.is_empty() { continue }
+    if watched.is_empty() { continue }
     if turn.start is some(time) {
-      watched.own.retain(watch => {
-        edit pursuit = pursuits[watch.pursuit]
-        pursuit.read(watch.stage, time)
-        time < pursuit.age.output
-      })
+      watched.retain(watch => time < pursuits[watch.pursuit].age.output)
+      for watch in watched { pursuits[watch.pursuit].start(watch.stage, turn.task, time) }
     }
 
     if turn.finish is some(time) {
-      for watch in watched.own { pursuits[watch.pursuit].write(watch.stage, time, edit hops) }
-      watched.overwritten.retain(watch => {
-        edit pursuit = pursuits[watch.pursuit]
-        pursuit.overwrite(watch.stage)
-        time < pursuit.age.output
-      })
+      for watch in watched {
+        pursuits[watch.pursuit].finish(watch.stage, turn.task, time, edit hops)
+      }
     }
 
     // Memory then stays in step with the ways that are still open, however long the run is.
@@ -90,41 +80,45 @@ pub fn retrace(set: TaskSet, targets: [Target]) -> List<List<Visit>?> {
   pursuits.map(pursuit => visits(hops, try pursuit.stages[pursuit.stages.size - 1].buffered))
 }
 
-// `watches` has an item for each task.
-fn add_watches(edit watches: List<Watches>, set: TaskSet, target: Target, pursuit: Size) {
+// `watches` has a list for each task.
+fn add_watches(edit watches: List<List<Watch>>, set: TaskSet, target: Target, pursuit: Size) {
   chain = set.chains[target.chain]
   for stage, owner in chain.tasks {
     watch = Watch { pursuit, stage }
-    watches[owner].own.push(watch)
+    watches[owner].push(watch)
     buffer = set.buffer_after(chain, stage) else continue
     for other, task in set.tasks {
-      if other != owner and task.writes.has(buffer) { watches[other].overwritten.push(watch) }
+      if other != owner and task.writes.has(buffer) { watches[other].push(watch) }
     }
   }
 }
 
-// A job of the stage's own task starts.
-inline fn Pursuit.read(edit self, at: Size, time: Micros) {
+// A task that watches a stage, and isn't its own, writes the same buffer. Its jobs read nothing
+// there, and replace the sample as they finish. Marking that in the Watch, or keeping such watches
+// in a list of their own, made long traces up to 8% slower.
+inline fn Progress.is_overwritten_by(self, writer: Size) -> Bool { writer != @task }
+
+inline fn Pursuit.start(edit self, at: Size, task: Size, time: Micros) {
+  if @stages[at].is_overwritten_by(task) { return }
   read_from = if at > 0 { @stages[at - 1].buffered } else { none }
   has_sample = if at > 0 { read_from is not none } else { time == @age.sampled }
   @stages[at].read_at = if has_sample { time } else { none }
   @stages[at].read_from = read_from
 }
 
-// That job finishes. At the last stage, only the target's own output counts.
-inline fn Pursuit.write(edit self, at: Size, time: Micros, edit hops: List<Hop>) {
+inline fn Pursuit.finish(edit self, at: Size, task: Size, time: Micros, edit hops: List<Hop>) {
+  // At the last stage, only the target's own output counts.
   if at == @stages.size - 1 and time != @age.output { return }
+
   edit stage = @stages[at]
-  if stage.read_at is some(read_at) {
+  if not stage.is_overwritten_by(task) and stage.read_at is some(read_at) {
     stage.buffered = hops.size
     hops.push(Hop { visit: Visit { read_at, written_at: time }, earlier: stage.read_from })
   } else {
+    // The buffer now has another task's value, or one that didn't come from this sample.
     stage.buffered = none
   }
 }
-
-// Some other task publishes to the buffer that follows this stage.
-inline fn Pursuit.overwrite(edit self, at: Size) { @stages[at].buffered = none }
 
 // Keeps just the hops that lead to a stage, and renumbers them.
 fn drop_dead_ends(edit hops: List<Hop>, edit pursuits: List<Pursuit>) {
